@@ -1,0 +1,14 @@
+# Notes
+
+## Open questions
+- **Should a series take fractional values?** SPEC.md only promises exactness for whole numbers, and doesn't say whether others are allowed. For now a value is any Int, and a caller scales a fractional reading first (21.5 degrees as 215 tenths).
+- **Do the unfinished sums count against the budget?** For now they don't: the budget counts differences alone. There's at most one such sum at each scale, and the total couldn't be exact without them.
+
+## Rules that must always hold
+1. The overall sum is exactly the sum of what I added, whatever my budget is.
+2. If my budget is large enough, I get every value back exactly.
+3. No difference that was discarded outweighs one that was kept, once each is squared and divided by the number of values that it spans.
+4. The synopsis never keeps more differences than my budget, and discards none while it has room.
+5. The squared error that I'm told is the real one: the sum of (value - estimate)² over my whole series.
+6. My series can be any length, and no answer depends on a value that I didn't add.
+7. The answers agree with each other: a range's sum, or a span of an overview, is the sum of the estimates in it.
