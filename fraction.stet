@@ -4,6 +4,8 @@
 // without rounding. A float couldn't: it loses the last digits of an Int above 2^53, and would rank
 // two close weights as equal.
 
+import big { Integer }
+
 // A Fraction counts in units of 2^-64, so this many units make 1.
 pub const units_in_one: i128 = 1 << 64
 
@@ -62,6 +64,50 @@ pub fn Fraction.minus(self, other: Fraction) -> Fraction {
     middle: u64.wrap(middle),
     low: u64.wrap(low),
   }
+}
+
+// Returns the nearest whole number. A half goes to the even one, so that ties don't add a bias.
+pub fn Fraction.round(self) -> Fraction {
+  half: u64 = 1 << 63
+  floor = Fraction { ..self, low: 0 }
+  goes_up = @low > half or (@low == half and @middle % 2 == 1)
+  if goes_up { floor.plus(Fraction.of(1)) } else { floor }
+}
+
+// Returns none unless the number is whole and fits in an Int. Call `round` first if it may not be
+// whole.
+pub fn Fraction.to_int(self) -> Int? {
+  claim every n: Int { (result == n) == (@units() == n * units_in_one) }
+
+  if @low != 0 or not (-1 <= @high <= 0) { return none }
+  Int.of(@high * units_in_one + @middle)
+}
+
+// Returns the nearest float.
+pub fn Fraction.to_float(self) -> F64 {
+  units = @big_units().to_float() else panic("a 256-bit number is within a float's range")
+  units / F64(units_in_one)
+}
+
+// Writes every decimal place, as in -2.375. There are at most 64 of them.
+pub Fraction is Shown {
+  fn text(self) -> Text {
+    sign = if @high < 0 { "-" } else { "" }
+    magnitude = @big_units().abs()
+    var text = "{sign}{magnitude.shr(64)}", places = if @high < 0 { 0 -% @low } else { @low }
+    if places != 0 { text.push('.') }
+    while places != 0 {
+      text.add("{places.mul_high(10)}")
+      places *%= 10
+    }
+
+    text
+  }
+}
+
+fn Fraction.big_units(self) -> Integer {
+  whole = Integer.from_i128(@high).shl(64).add(Integer.from_i128(@middle))
+  whole.shl(64).add(Integer.from_i128(@low))
 }
 
 pub proof fn compares_by_value(a: Fraction, b: Fraction) {

@@ -36,3 +36,30 @@ test "fractions compare by their value" {
   expect Fraction.of(-1) < minus_half < Fraction.of(0) < product(1, 1) < Fraction.of(1)
   expect minus_half.plus(minus_half) == Fraction.of(-1)
 }
+
+fn eighths(count: Int) -> Fraction { product(units_in_one / 8, count) }
+
+test "a fraction is written with all of its places" {
+  expect "{eighths(0)} {eighths(24)} {eighths(-24)}" == "0 3 -3"
+  expect "{eighths(19)} {eighths(-19)} {eighths(-1)}" == "2.375 -2.375 -0.125"
+  expect "{product(1, 1)}" == "0.0000000000000000000542101086242752217003726400434970855712890625"
+  expect "{Fraction.of(i128.min_value())}" == "-170141183460469231731687303715884105728"
+}
+
+test "rounding goes to the nearest whole number, and a half goes to the even one" {
+  rounded = [3, 4, 5, 12, 20, -3, -4, -5, -12, -20].map(n => eighths(n).round())
+  expect rounded == [0, 0, 1, 2, 2, 0, 0, -1, -2, -2].map(n => Fraction.of(n))
+}
+
+test "only a whole number that fits becomes an Int" {
+  n = each(Int.min_value(), -1, 0, Int.max_value())
+  expect Fraction.of(n).to_int() == n
+  expect Fraction.of(n).plus(eighths(1)).to_int() is none
+  expect Fraction.of(i128(Int.max_value()) + 1).to_int() is none
+  expect Fraction.of(i128(Int.min_value()) - 1).to_int() is none
+  expect Fraction.of(units_in_one).to_int() is none
+}
+
+test "a fraction becomes the nearest float" (count: Int) {
+  expect eighths(count).to_float() == F64(count) / 8.0
+}
