@@ -1,10 +1,25 @@
 // The Haar transform's one step, which pairs two neighboring blocks of values.
 
+import ./fraction { Fraction, product, units_in_one }
+
 // A series is counted in an Int, so its largest block has 2^62 values.
 pub type Level = Int where 0 <= it <= 62
 
 // A run of 2^level values, and their sum.
 pub data Block { start: Int, level: Level, sum: i128 }
+
+// One Haar coefficient, which says how the two halves of a block differ.
+pub data Detail {
+  start: Int,
+  // Where the second half starts. No two details of a series have the same middle.
+  middle: Int,
+  end: Int,
+  // The sum of start..middle, less the sum of middle..end.
+  difference: i128,
+  // The difference squared, divided by end - start. Discarding the detail adds this much to the
+  // squared error.
+  weight: Fraction,
+}
 
 pub fn Block.width(self) -> Int { 1 << @level }
 
@@ -14,3 +29,14 @@ pub fn Block.end(self) -> Int { @start + @width() }
 pub fn join(left: Block, right: Block) -> Block {
   Block { start: left.start, level: left.level + 1, sum: left.sum + right.sum }
 }
+
+// Returns what `join` forgets about two neighbors.
+pub fn contrast(left: Block, right: Block) -> Detail {
+  difference = left.sum - right.sum
+  weight = product(per_value(difference, left.level + 1), difference)
+  Detail { start: left.start, middle: right.start, end: right.end(), difference, weight }
+}
+
+// Shares a block's sum or difference among its values, and returns one share in a Fraction's units.
+// A share is within an Int's range, so its units fit in an i128.
+pub fn per_value(amount: i128, level: Level) -> i128 { amount * (units_in_one >> level) }

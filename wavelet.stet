@@ -2,7 +2,13 @@
 
 pub module
 
-import ./block { Block, join }
+import ./block { Block, contrast, join }
+import ./fraction
+import ./shortlist { Shortlist }
+
+pub type Budget = shortlist.Budget
+pub type Detail = block.Detail
+pub type Fraction = fraction.Fraction
 
 pub type Synopsis {
   // How many values have been added.
@@ -10,9 +16,13 @@ pub type Synopsis {
   // The blocks that are still waiting for a partner. They cover the series from the largest to the
   // smallest, one for each bit that's set in `size`, so a series never needs padding.
   blocks: List<Block>,
+  kept: Shortlist,
 }
 
-pub fn Synopsis.new() -> Synopsis { Synopsis { size: 0, blocks: [] } }
+// Starts an empty series that keeps at most `budget` details. Memory is only used as they're found.
+pub fn Synopsis.new(budget: Budget) -> Synopsis {
+  Synopsis { size: 0, blocks: [], kept: Shortlist.new(budget) }
+}
 
 // Adds a value to the end of the series.
 pub fn Synopsis.add(edit self, value: Int) {
@@ -20,6 +30,7 @@ pub fn Synopsis.add(edit self, value: Int) {
   while @blocks.last() is some(left) and left.level == right.level {
     decreases @blocks.size
 
+    @kept.offer(contrast(left, right))
     right = join(left, right)
     _ = @blocks.pop()
   }
@@ -33,4 +44,10 @@ pub fn Synopsis.add_all(edit self, values: [Int]) {
 }
 
 // Returns the exact sum of the series.
-pub fn Synopsis.total(self) -> i128 { @blocks.sum(block => block.sum) }
+pub fn Synopsis.total(self) -> i128 { @blocks.sum(waiting => waiting.sum) }
+
+// Returns the details that are kept, from the heaviest to the lightest.
+pub fn Synopsis.details(self) -> List<Detail> { @kept.heaviest_first() }
+
+// Returns the sum of (value - estimate)² over the whole series. It's exact, and not a bound.
+pub fn Synopsis.squared_error(self) -> Fraction { @kept.discarded_weight }

@@ -1,11 +1,11 @@
-fn synopsis_of(values: [Int]) -> Synopsis {
-  var synopsis = Synopsis.new()
+fn synopsis_of(values: [Int], budget: Budget = 0) -> Synopsis {
+  var synopsis = Synopsis.new(budget)
   synopsis.add_all(values)
   synopsis
 }
 
-test "the total is exact" (values: List<Int>) {
-  synopsis = synopsis_of(values)
+test "the total is exact" (values: List<Int>, budget: Budget) {
+  synopsis = synopsis_of(values, budget)
   expect synopsis.size == values.size
   expect synopsis.total() == values.sum(value => i128(value))
 }
@@ -17,4 +17,38 @@ test "the total may be too large for an Int" {
 
 test "at most one block waits at each scale" {
   expect synopsis_of(List.filled(13, 1)).blocks.map(block => block.width()) == [8, 4, 1]
+}
+
+fn Synopsis.middles(self) -> List<Int> { @details().map(detail => detail.middle) }
+
+test "a detail is the difference between the halves of a block" {
+  expect synopsis_of([9, 7, 3, 6], budget: 3)
+      .details()
+      .map(d => "{d.start}..{d.end} {d.difference} {d.weight}")
+    == ["0..4 7 12.25", "2..4 -3 4.5", "0..2 2 2"]
+}
+
+test "the error is the weight of what didn't fit" {
+  errors = [0, 1, 2, 3].map(budget => "{synopsis_of([9, 7, 3, 6], budget).squared_error()}")
+  expect errors == ["18.75", "6.5", "2", "0"]
+}
+
+test "a narrow difference outweighs a larger one that's spread thin" {
+  // The differences are 5 over two values, and 7 over four.
+  expect synopsis_of([6, 1, 0, 0], budget: 1).middles() == [1]
+}
+
+test "a flat stretch uses none of the budget" {
+  synopsis = synopsis_of(List.filled(1001, 7), budget: 5)
+  expect synopsis.details().is_empty() and synopsis.squared_error() == Fraction.of(0)
+}
+
+test "of two details that weigh the same, the earlier one is kept" {
+  expect synopsis_of([1, 0, 0, 1, 1, 0], budget: 2).middles() == [1, 3]
+  expect synopsis_of([1, 0, 0, 1, 9, 0], budget: 2).middles() == [5, 1]
+}
+
+test "weights that a float would call equal are told apart" {
+  large = Int.max_value()
+  expect synopsis_of([large - 1, 0, large, 0], budget: 1).middles() == [3]
 }

@@ -1,0 +1,43 @@
+// Keeps the heaviest details that fit in a budget, and accounts for the rest.
+
+import ./block { Detail }
+import ./fraction { Fraction }
+
+pub type Budget = Int where it >= 0
+
+pub type Shortlist {
+  budget: Budget,
+  // The first of these is the next to be discarded.
+  details: Heap<Detail>,
+  pub readonly discarded_weight: Fraction,
+}
+
+pub fn Shortlist.new(budget: Budget) -> Shortlist {
+  Shortlist { budget, details: Heap(), discarded_weight: Fraction.of(0) }
+}
+
+// Adds a detail, and discards the lightest if there are then too many.
+pub fn Shortlist.offer(edit self, detail: Detail) {
+  // A detail that's missing is read as 0, so keeping this one would waste the budget.
+  if detail.difference == 0 { return }
+
+  if @details.size < @budget {
+    @details.push(detail, ranks_below)
+  } else if @details.peek() is some(lightest) and ranks_below(lightest, detail) {
+    evicted = @details.replace_first(detail, ranks_below)
+    @discarded_weight = @discarded_weight.plus(evicted.weight)
+  } else {
+    @discarded_weight = @discarded_weight.plus(detail.weight)
+  }
+}
+
+pub fn Shortlist.heaviest_first(self) -> List<Detail> {
+  var details = copy @details.unordered()
+  details.sort_with((a, b) => ranks_below(b, a))
+  details
+}
+
+// A tie is settled by position, so that what's kept doesn't depend on the heap's layout.
+fn ranks_below(a: Detail, b: Detail) -> Bool {
+  a.weight < b.weight or (a.weight == b.weight and a.middle > b.middle)
+}
