@@ -9,11 +9,13 @@ pub type Shortlist {
   budget: Budget,
   // The first of these is the next to be discarded.
   details: Heap<Detail>,
+  // The same details' differences, by their middles.
+  differences: Map<Int, i128>,
   pub readonly discarded_weight: Fraction,
 }
 
 pub fn Shortlist.new(budget: Budget) -> Shortlist {
-  Shortlist { budget, details: Heap(), discarded_weight: Fraction.of(0) }
+  Shortlist { budget, details: Heap(), differences: Map(), discarded_weight: Fraction.of(0) }
 }
 
 // Adds a detail, and discards the lightest if there are then too many.
@@ -23,13 +25,19 @@ pub fn Shortlist.offer(edit self, detail: Detail) {
 
   if @details.size < @budget {
     @details.push(detail, ranks_below)
+    @differences[detail.middle] = detail.difference
   } else if @details.peek() is some(lightest) and ranks_below(lightest, detail) {
     evicted = @details.replace_first(detail, ranks_below)
+    _ = @differences.swap_remove(evicted.middle)
+    @differences[detail.middle] = detail.difference
     @discarded_weight = @discarded_weight.plus(evicted.weight)
   } else {
     @discarded_weight = @discarded_weight.plus(detail.weight)
   }
 }
+
+// Returns the difference of the detail that has this middle, if it's kept.
+pub fn Shortlist.difference_at(self, middle: Int) -> i128? { @differences.get(middle) }
 
 pub fn Shortlist.heaviest_first(self) -> List<Detail> {
   var details = copy @details.unordered()

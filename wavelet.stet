@@ -3,6 +3,7 @@
 pub module
 
 import ./block { Block, contrast, join }
+import ./estimate
 import ./fraction
 import ./shortlist { Shortlist }
 
@@ -45,6 +46,22 @@ pub fn Synopsis.add_all(edit self, values: [Int]) {
 
 // Returns the exact sum of the series.
 pub fn Synopsis.total(self) -> i128 { @blocks.sum(waiting => waiting.sum) }
+
+// Estimates the value at an index, counted from 0. Returns none if the series has no such index.
+pub fn Synopsis.value_at(self, index: Int) -> Fraction? {
+  if 0 <= index < @size { @range_sum(index, index + 1) } else { none }
+}
+
+// Estimates the sum of the values from `start` up to but not including `end`. Returns none unless
+// 0 <= start <= end <= size.
+pub fn Synopsis.range_sum(self, start: Int, end: Int) -> Fraction? {
+  if not (0 <= start <= end <= @size) { return none }
+  @sum_before(end).minus(@sum_before(start))
+}
+
+fn Synopsis.sum_before(self, position: Int) -> Fraction {
+  estimate.sum_before(@blocks, @kept, position)
+}
 
 // Returns the details that are kept, from the heaviest to the lightest.
 pub fn Synopsis.details(self) -> List<Detail> { @kept.heaviest_first() }

@@ -52,3 +52,44 @@ test "weights that a float would call equal are told apart" {
   large = Int.max_value()
   expect synopsis_of([large - 1, 0, large, 0], budget: 1).middles() == [3]
 }
+
+fn Synopsis.estimates(self) -> List<Fraction> {
+  List.filled_by(@size, index => @value_at(index) else panic("the index is in the series"))
+}
+
+test "estimates sharpen as the budget grows" {
+  estimates = [0, 1, 2, 3].map(budget => "{synopsis_of([9, 7, 3, 6], budget).estimates()}")
+  expect estimates
+    == ["[6.25, 6.25, 6.25, 6.25]", "[8, 8, 4.5, 4.5]", "[8, 8, 3, 6]", "[9, 7, 3, 6]"]
+}
+
+test "with enough budget every value comes back" (values: List<Int>) {
+  // Each block that's still waiting stands for one value without using any of the budget.
+  synopsis = synopsis_of(values, budget: values.size - values.size.count_ones())
+  expect synopsis.estimates() == values.map(value => Fraction.of(value))
+  expect synopsis.squared_error() == Fraction.of(0)
+}
+
+test "a constant series of any length needs no budget" {
+  size = each(0..70)
+  expect synopsis_of(List.filled(size, -5)).estimates() == List.filled(size, Fraction.of(-5))
+}
+
+test "an estimate may lie outside an Int's range" {
+  (low, high) = (Int.min_value(), Int.max_value())
+  estimates = synopsis_of([high, low, high, high], budget: 1).estimates()
+  expect "{estimates[0]}" == "13835058055282163710.75"
+}
+
+test "a question about values that weren't added has no answer" {
+  synopsis = synopsis_of([4, 5, 6])
+  expect synopsis.value_at(each(Int.min_value(), -1, 3, Int.max_value())) is none
+  expect synopsis.range_sum(-1, 2) is none and synopsis.range_sum(0, 4) is none
+  expect synopsis.range_sum(2, 1) is none
+  expect synopsis.range_sum(3, 3) == Fraction.of(0)
+}
+
+test "an empty series has a sum, but no values" {
+  empty = synopsis_of([])
+  expect empty.range_sum(0, 0) == Fraction.of(0) and empty.value_at(0) is none
+}
