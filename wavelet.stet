@@ -11,6 +11,13 @@ pub type Budget = shortlist.Budget
 pub type Detail = block.Detail
 pub type Fraction = fraction.Fraction
 
+pub type SpanCount = Int where it >= 1
+
+// One part of an overview, with the estimated sum of the values in start..end.
+pub data Span { start: Int, end: Int, sum: Fraction } where 0 <= start < end
+
+pub fn Span.mean(self) -> F64 { @sum.to_float() / F64(@end - @start) }
+
 pub type Synopsis {
   // How many values have been added.
   pub readonly size: Int,
@@ -57,6 +64,21 @@ pub fn Synopsis.value_at(self, index: Int) -> Fraction? {
 pub fn Synopsis.range_sum(self, start: Int, end: Int) -> Fraction? {
   if not (0 <= start <= end <= @size) { return none }
   @sum_before(end).minus(@sum_before(start))
+}
+
+// Divides the series into `count` spans, whose widths differ by at most 1. A series that's too
+// short for that gets one span for each value.
+pub fn Synopsis.overview(self, count: SpanCount) -> List<Span> {
+  parts = min(count, @size)
+  var spans = List<Span>(), start = 0, before_start = Fraction.of(0)
+  for part in 0..parts {
+    end = Int(i128(@size) * (part + 1) / parts)
+    before_end = @sum_before(end)
+    spans.push(Span { start, end, sum: before_end.minus(before_start) })
+    (start, before_start) = (end, before_end)
+  }
+
+  spans
 }
 
 fn Synopsis.sum_before(self, position: Int) -> Fraction {

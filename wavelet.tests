@@ -92,4 +92,26 @@ test "a question about values that weren't added has no answer" {
 test "an empty series has a sum, but no values" {
   empty = synopsis_of([])
   expect empty.range_sum(0, 0) == Fraction.of(0) and empty.value_at(0) is none
+  expect empty.overview(3).is_empty()
+}
+
+test "an overview gives each span's mean" {
+  spans = synopsis_of([1, 2, 10, 10, 4, 4, 7], budget: 4).overview(3)
+  expect spans.map(span => (span.start, span.end, span.mean()))
+    == [(0, 2, 1.5), (2, 4, 10.0), (4, 7, 5.0)]
+}
+
+test "an overview covers the series evenly" (values: List<Int>, budget: u8, count: SpanCount) {
+  synopsis = synopsis_of(values, budget)
+  spans = synopsis.overview(count)
+  expect spans.size == min(count, values.size)
+
+  var covered = 0, sum = Fraction.of(0)
+  for span in spans {
+    expect span.start == covered and synopsis.range_sum(span.start, span.end) == span.sum
+    expect values.size / spans.size <= span.end - span.start <= values.size.ceil_div(spans.size)
+    (covered, sum) = (span.end, sum.plus(span.sum))
+  }
+
+  expect covered == values.size and sum == Fraction.of(synopsis.total())
 }
