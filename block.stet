@@ -21,6 +21,28 @@ pub data Detail {
   weight: Fraction,
 }
 
+// Whether the block lies within a series, and has the sum of its values there.
+pub spec fn Block.summarizes(self, values: [Int]) -> Bool {
+  end = @start + (1 << @level)
+  0 <= @start and end <= values.size and @sum == values[@start..end].sum()
+}
+
+// Whether the blocks summarize the values before `end`, in order, with no gap or overlap.
+pub spec fn covers(blocks: [Block], values: [Int], end: Int) -> Bool {
+  (every block in blocks { block.summarizes(values) })
+    and (every i in 0..blocks.size { blocks[i].start == reach(blocks, i) })
+    and end == reach(blocks, blocks.size)
+}
+
+// Where the first `count` blocks end.
+pub spec fn reach(blocks: [Block], count: Int) -> Int {
+  if 0 < count <= blocks.size {
+    blocks[count - 1].start + (1 << blocks[count - 1].level)
+  } else {
+    0
+  }
+}
+
 pub fn Block.width(self) -> Int { 1 << @level }
 
 pub fn Block.end(self) -> Int { @start + @width() }

@@ -2,7 +2,7 @@
 
 pub module
 
-import ./block { Block, contrast, join }
+import ./block { Block, contrast, covers, join }
 import ./estimate
 import ./fraction
 import ./shortlist { Shortlist }
@@ -25,17 +25,29 @@ pub type Synopsis {
   // smallest, one for each bit that's set in `size`, so a series never needs padding.
   blocks: List<Block>,
   kept: Shortlist,
+  // The series itself, for claims to refer to. It takes no memory.
+  pub readonly values: ProofOnly<List<Int>>,
 }
+  claim @size == @values.size and covers(@blocks, @values, @size)
+  claim @blocks.sum(waiting => waiting.sum) == @values.sum()
 
 // Starts an empty series that keeps at most `budget` details. Memory is only used as they're found.
 pub fn Synopsis.new(budget: Budget) -> Synopsis {
-  Synopsis { size: 0, blocks: [], kept: Shortlist.new(budget) }
+  claim result.values == []
+
+  Synopsis { size: 0, blocks: [], kept: Shortlist.new(budget), values: proof_only([]) }
 }
 
 // Adds a value to the end of the series.
 pub fn Synopsis.add(edit self, value: Int) {
+  claim @values == old @values + [value]
+
+  @values = proof_only(@values + [value])
   var right = Block { start: @size, level: 0, sum: value }
   while @blocks.last() is some(left) and left.level == right.level {
+    invariant covers(@blocks, @values, right.start)
+    invariant right.summarizes(@values) and right.start + (1 << right.level) == @values.size
+    invariant @blocks.sum(waiting => waiting.sum) + right.sum == @values.sum()
     decreases @blocks.size
 
     @kept.offer(contrast(left, right))
@@ -48,11 +60,17 @@ pub fn Synopsis.add(edit self, value: Int) {
 }
 
 pub fn Synopsis.add_all(edit self, values: [Int]) {
+  claim @values == old @values + values
+
   for value in values { @add(value) }
 }
 
 // Returns the exact sum of the series.
-pub fn Synopsis.total(self) -> i128 { @blocks.sum(waiting => waiting.sum) }
+pub fn Synopsis.total(self) -> i128 {
+  claim result == @values.sum()
+
+  @blocks.sum(waiting => waiting.sum)
+}
 
 // Estimates the value at an index, counted from 0. Returns none if the series has no such index.
 pub fn Synopsis.value_at(self, index: Int) -> Fraction? {
