@@ -21,6 +21,14 @@ pub data Detail {
   weight: Fraction,
 }
 
+// Whether the detail has the difference and the weight that the transform defines.
+pub spec fn Detail.describes(self, values: [Int]) -> Bool {
+  0 <= @start < @middle < @end <= values.size
+    and @middle - @start == @end - @middle
+    and @difference == values[@start..@middle].sum() - values[@middle..@end].sum()
+    and @weight.units() * (@end - @start) == @difference * @difference * units_in_one
+}
+
 // Whether the block lies within a series, and has the sum of its values there.
 pub spec fn Block.summarizes(self, values: [Int]) -> Bool {
   end = @start + (1 << @level)
@@ -54,6 +62,11 @@ pub fn join(left: Block, right: Block) -> Block {
 
 // Returns what `join` forgets about two neighbors.
 pub fn contrast(left: Block, right: Block) -> Detail {
+  proved require left.level == right.level and right.start == left.start + (1 << left.level)
+  claim every values: [Int] {
+    if left.summarizes(values) and right.summarizes(values) { result.describes(values) }
+  }
+
   difference = left.sum - right.sum
   weight = product(per_value(difference, left.level + 1), difference)
   Detail { start: left.start, middle: right.start, end: right.end(), difference, weight }
@@ -61,4 +74,8 @@ pub fn contrast(left: Block, right: Block) -> Detail {
 
 // Shares a block's sum or difference among its values, and returns one share in a Fraction's units.
 // A share is within an Int's range, so its units fit in an i128.
-pub fn per_value(amount: i128, level: Level) -> i128 { amount * (units_in_one >> level) }
+pub fn per_value(amount: i128, level: Level) -> i128 {
+  claim result * (1 << level) == amount * units_in_one
+
+  amount * (units_in_one >> level)
+}

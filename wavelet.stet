@@ -30,17 +30,18 @@ pub type Synopsis {
 }
   claim @size == @values.size and covers(@blocks, @values, @size)
   claim @blocks.sum(waiting => waiting.sum) == @values.sum()
+  claim every detail in @kept.seen() { detail.describes(@values) }
 
 // Starts an empty series that keeps at most `budget` details. Memory is only used as they're found.
 pub fn Synopsis.new(budget: Budget) -> Synopsis {
-  claim result.values == []
+  claim result.values == [] and result.kept.budget == budget
 
   Synopsis { size: 0, blocks: [], kept: Shortlist.new(budget), values: proof_only([]) }
 }
 
 // Adds a value to the end of the series.
 pub fn Synopsis.add(edit self, value: Int) {
-  claim @values == old @values + [value]
+  claim @values == old @values + [value] and @kept.budget == old @kept.budget
 
   @values = proof_only(@values + [value])
   var right = Block { start: @size, level: 0, sum: value }
@@ -48,9 +49,15 @@ pub fn Synopsis.add(edit self, value: Int) {
     invariant covers(@blocks, @values, right.start)
     invariant right.summarizes(@values) and right.start + (1 << right.level) == @values.size
     invariant @blocks.sum(waiting => waiting.sum) + right.sum == @values.sum()
+    invariant every seen in @kept.seen() { seen.describes(@values) }
     decreases @blocks.size
 
-    @kept.offer(contrast(left, right))
+    detail = contrast(left, right)
+    prove left.summarizes(@values)
+    prove detail.describes(@values)
+    spec before = @kept.seen()
+    @kept.offer(detail)
+    prove every seen in @kept.seen() { seen == detail or before.has(seen) }
     right = join(left, right)
     _ = @blocks.pop()
   }
@@ -60,7 +67,7 @@ pub fn Synopsis.add(edit self, value: Int) {
 }
 
 pub fn Synopsis.add_all(edit self, values: [Int]) {
-  claim @values == old @values + values
+  claim @values == old @values + values and @kept.budget == old @kept.budget
 
   for value in values { @add(value) }
 }
@@ -104,7 +111,19 @@ fn Synopsis.sum_before(self, position: Int) -> Fraction {
 }
 
 // Returns the details that are kept, from the heaviest to the lightest.
-pub fn Synopsis.details(self) -> List<Detail> { @kept.heaviest_first() }
+pub fn Synopsis.details(self) -> List<Detail> {
+  claim result.size <= @kept.budget and (@kept.discarded.size == 0 or result.size == @kept.budget)
+  claim every detail in result { detail.describes(@values) }
+  claim every lost in @kept.discarded {
+    every detail in result { lost.weight <= detail.weight }
+  }
+
+  @kept.heaviest_first()
+}
 
 // Returns the sum of (value - estimate)² over the whole series. It's exact, and not a bound.
-pub fn Synopsis.squared_error(self) -> Fraction { @kept.discarded_weight }
+pub fn Synopsis.squared_error(self) -> Fraction {
+  claim result.units() == @kept.discarded.sum(lost => lost.weight.units())
+
+  @kept.discarded_weight
+}
