@@ -38,6 +38,9 @@ pub spec fn Block.summarizes(self, values: [Int]) -> Bool {
 // Whether the blocks summarize the values before `end`, in order, with no gap or overlap.
 pub spec fn covers(blocks: [Block], values: [Int], end: Int) -> Bool {
   (every block in blocks { block.summarizes(values) })
+    and (every j in 0..=blocks.size {
+      every i in 0..j { reach(blocks, i + 1) <= reach(blocks, j) }
+    })
     and (every i in 0..blocks.size { blocks[i].start == reach(blocks, i) })
     and end == reach(blocks, blocks.size)
 }

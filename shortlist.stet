@@ -20,11 +20,33 @@ pub type Shortlist {
     every detail in @details.items() { lost.weight <= detail.weight }
   }
   claim @discarded_weight.units() == @discarded.sum(lost => lost.weight.units())
+  claim @differences.size == @details.size
+  claim every detail in @items() { @differences.get(detail.middle) == detail.difference }
+  claim every middle: Int {
+    @items().count(detail => detail.middle == middle) == if @has(middle) { 1 } else { 0 }
+  }
 
 pub spec fn Shortlist.items(self) -> [Detail] { @details.items() }
 
 // Every detail that's been offered, apart from those whose difference was 0.
 pub spec fn Shortlist.seen(self) -> [Detail] { @items() + @discarded }
+
+pub spec fn Shortlist.has(self, middle: Int) -> Bool { @differences.has(middle) }
+
+// Whether a difference is kept, or is known to have been discarded, or is 0 and needs no record.
+pub spec fn Shortlist.accounts_for(self, middle: Int, difference: Int) -> Bool {
+  if @differences.get(middle) is some(kept) { return kept == difference }
+  difference == 0
+    or any lost in @discarded { lost.middle == middle and lost.difference == difference }
+}
+
+// Whether this shortlist still accounts for all that an earlier one did, and has at most one new
+// middle.
+pub spec fn Shortlist.follows(self, before: Shortlist, offered: Int) -> Bool {
+  (every middle, _ in @differences { middle == offered or before.has(middle) })
+    and (every middle, difference in before.differences { @accounts_for(middle, difference) })
+    and every lost in before.discarded { @discarded.has(lost) }
+}
 
 pub fn Shortlist.new(budget: Budget) -> Shortlist {
   Shortlist {
@@ -38,6 +60,11 @@ pub fn Shortlist.new(budget: Budget) -> Shortlist {
 
 // Adds a detail, and discards the lightest if there are then too many.
 pub fn Shortlist.offer(edit self, detail: Detail) {
+  proved require not @has(detail.middle)
+
+  claim @accounts_for(detail.middle, detail.difference)
+  claim @follows(old self, detail.middle)
+
   // No detail goes unaccounted for.
   claim if detail.difference == 0 {
     identical(self, old self)
@@ -55,6 +82,8 @@ pub fn Shortlist.offer(edit self, detail: Detail) {
     @differences[detail.middle] = detail.difference
   } else if @details.peek() is some(lightest) and ranks_below(lightest, detail) {
     evicted = @details.replace_first(detail, ranks_below)
+    prove @items().count(other => other.middle == evicted.middle) == 0
+    prove every other in @items() { other.middle != evicted.middle }
     _ = @differences.swap_remove(evicted.middle)
     @differences[detail.middle] = detail.difference
     @discarded_weight = @discarded_weight.plus(evicted.weight)

@@ -5,6 +5,7 @@ pub module
 import ./block { Block, contrast, covers, join }
 import ./estimate
 import ./fraction
+import ./recorded { is_recorded, survives_a_new_value, survives_an_offer }
 import ./shortlist { Shortlist }
 
 pub type Budget = shortlist.Budget
@@ -31,6 +32,12 @@ pub type Synopsis {
   claim @size == @values.size and covers(@blocks, @values, @size)
   claim @blocks.sum(waiting => waiting.sum) == @values.sum()
   claim every detail in @kept.seen() { detail.describes(@values) }
+  // A detail's middle is strictly inside a block, so the next one's can't be taken already.
+  claim every waiting in @blocks { not @kept.has(waiting.start) }
+  claim every middle: Int {
+    if middle >= @size { not @kept.has(middle) }
+  }
+  claim every waiting in @blocks { is_recorded(@values, @kept, waiting.start, waiting.level) }
 
 // Starts an empty series that keeps at most `budget` details. Memory is only used as they're found.
 pub fn Synopsis.new(budget: Budget) -> Synopsis {
@@ -44,20 +51,40 @@ pub fn Synopsis.add(edit self, value: Int) {
   claim @values == old @values + [value] and @kept.budget == old @kept.budget
 
   @values = proof_only(@values + [value])
+  prove every waiting in @blocks { is_recorded(@values, @kept, waiting.start, waiting.level) } by {
+    survives_a_new_value(old @values, value, @kept, waiting.start, waiting.level)
+  }
+
   var right = Block { start: @size, level: 0, sum: value }
   while @blocks.last() is some(left) and left.level == right.level {
     invariant covers(@blocks, @values, right.start)
     invariant right.summarizes(@values) and right.start + (1 << right.level) == @values.size
     invariant @blocks.sum(waiting => waiting.sum) + right.sum == @values.sum()
     invariant every seen in @kept.seen() { seen.describes(@values) }
+    invariant every waiting in @blocks { not @kept.has(waiting.start) }
+    invariant not @kept.has(right.start)
+    invariant every middle: Int {
+      if middle > @size { not @kept.has(middle) }
+    }
+
+    invariant every waiting in @blocks { is_recorded(@values, @kept, waiting.start, waiting.level) }
+    invariant is_recorded(@values, @kept, right.start, right.level)
+    invariant every waiting in @blocks { waiting.start + (1 << waiting.level) <= right.start }
     decreases @blocks.size
 
     detail = contrast(left, right)
     prove left.summarizes(@values)
     prove detail.describes(@values)
-    spec before = @kept.seen()
+    spec before = @kept
     @kept.offer(detail)
-    prove every seen in @kept.seen() { seen == detail or before.has(seen) }
+    prove every seen in @kept.seen() { seen == detail or before.seen().has(seen) }
+    prove every waiting in @blocks {
+      is_recorded(@values, @kept, waiting.start, waiting.level)
+    } by {
+      survives_an_offer(@values, before, @kept, right.start, waiting.start, waiting.level)
+    }
+
+    proof survives_an_offer(@values, before, @kept, right.start, right.start, right.level)
     right = join(left, right)
     _ = @blocks.pop()
   }
