@@ -15,11 +15,12 @@ pub type Shortlist {
   pub readonly discarded: ProofOnly<List<Detail>>,
 }
   claim is_heap(@details.items(), ranks_below)
-  claim @details.size <= @budget and (@discarded.size == 0 or @details.size == @budget)
+  claim @details.size <= @budget and (@is_lossless() or @details.size == @budget)
   claim every lost in @discarded {
     every detail in @details.items() { lost.weight <= detail.weight }
   }
   claim @discarded_weight.units() == @discarded.sum(lost => lost.weight.units())
+  claim every detail in @seen() { detail.difference != 0 }
   claim @differences.size == @details.size
   claim every detail in @items() { @differences.get(detail.middle) == detail.difference }
   claim every middle: Int {
@@ -30,6 +31,8 @@ pub spec fn Shortlist.items(self) -> [Detail] { @details.items() }
 
 // Every detail that's been offered, apart from those whose difference was 0.
 pub spec fn Shortlist.seen(self) -> [Detail] { @items() + @discarded }
+
+pub spec fn Shortlist.is_lossless(self) -> Bool { @discarded.size == 0 }
 
 pub spec fn Shortlist.has(self, middle: Int) -> Bool { @differences.has(middle) }
 

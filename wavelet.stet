@@ -4,7 +4,7 @@ pub module
 
 import ./block { Block, contrast, covers, join }
 import ./estimate
-import ./fraction
+import ./fraction { units_in_one }
 import ./recorded { is_recorded, survives_a_new_value, survives_an_offer }
 import ./shortlist { Shortlist }
 
@@ -32,6 +32,7 @@ pub type Synopsis {
   claim @size == @values.size and covers(@blocks, @values, @size)
   claim @blocks.sum(waiting => waiting.sum) == @values.sum()
   claim every detail in @kept.seen() { detail.describes(@values) }
+  claim @kept.seen().size + @blocks.size <= @size
   // A detail's middle is strictly inside a block, so the next one's can't be taken already.
   claim every waiting in @blocks { not @kept.has(waiting.start) }
   claim every middle: Int {
@@ -70,6 +71,7 @@ pub fn Synopsis.add(edit self, value: Int) {
     invariant every waiting in @blocks { is_recorded(@values, @kept, waiting.start, waiting.level) }
     invariant is_recorded(@values, @kept, right.start, right.level)
     invariant every waiting in @blocks { waiting.start + (1 << waiting.level) <= right.start }
+    invariant @kept.seen().size + @blocks.size <= @size
     decreases @blocks.size
 
     detail = contrast(left, right)
@@ -108,12 +110,20 @@ pub fn Synopsis.total(self) -> i128 {
 
 // Estimates the value at an index, counted from 0. Returns none if the series has no such index.
 pub fn Synopsis.value_at(self, index: Int) -> Fraction? {
+  claim (result is not none) == (0 <= index < @size)
+  claim if result is some(value) and @kept.is_lossless() { value == Fraction.of(@values[index]) }
+
   if 0 <= index < @size { @range_sum(index, index + 1) } else { none }
 }
 
 // Estimates the sum of the values from `start` up to but not including `end`. Returns none unless
 // 0 <= start <= end <= size.
 pub fn Synopsis.range_sum(self, start: Int, end: Int) -> Fraction? {
+  claim (result is not none) == (0 <= start <= end <= @size)
+  claim if result is some(sum) and (@kept.is_lossless() or end - start == @size) {
+    sum.units() == @values[start..end].sum() * units_in_one
+  }
+
   if not (0 <= start <= end <= @size) { return none }
   @sum_before(end).minus(@sum_before(start))
 }
@@ -134,12 +144,14 @@ pub fn Synopsis.overview(self, count: SpanCount) -> List<Span> {
 }
 
 fn Synopsis.sum_before(self, position: Int) -> Fraction {
-  estimate.sum_before(@blocks, @kept, position)
+  require 0 <= position <= @size
+
+  estimate.sum_before(@blocks, @kept, position, @values)
 }
 
 // Returns the details that are kept, from the heaviest to the lightest.
 pub fn Synopsis.details(self) -> List<Detail> {
-  claim result.size <= @kept.budget and (@kept.discarded.size == 0 or result.size == @kept.budget)
+  claim result.size <= @kept.budget and (@kept.is_lossless() or result.size == @kept.budget)
   claim every detail in result { detail.describes(@values) }
   claim every lost in @kept.discarded {
     every detail in result { lost.weight <= detail.weight }
@@ -151,6 +163,14 @@ pub fn Synopsis.details(self) -> List<Detail> {
 // Returns the sum of (value - estimate)² over the whole series. It's exact, and not a bound.
 pub fn Synopsis.squared_error(self) -> Fraction {
   claim result.units() == @kept.discarded.sum(lost => lost.weight.units())
+  claim (result == Fraction.of(0)) == @kept.is_lossless()
+  claim if @kept.budget >= @size - 1 { result == Fraction.of(0) }
 
+  prove every lost in @kept.discarded { lost.weight.units() > 0 } by {
+    prove lost.describes(@values) and lost.difference != 0
+    prove lost.difference * lost.difference > 0
+  }
+
+  prove @kept.discarded.sum(lost => lost.weight.units()) >= @kept.discarded.size
   @kept.discarded_weight
 }
