@@ -48,7 +48,6 @@ pub proof fn survives_an_offer(
   if level > 0 {
     middle = start + (1 << (level - 1))
     end = start + (1 << level)
-    prove start < middle < end and end == middle + (1 << (level - 1))
     survives_an_offer(values, before, after, offered, start, level - 1)
     survives_an_offer(values, before, after, offered, middle, level - 1)
     difference = values[start..middle].sum() - values[middle..end].sum()

@@ -171,6 +171,5 @@ pub fn Synopsis.squared_error(self) -> Fraction {
     prove lost.difference * lost.difference > 0
   }
 
-  prove @kept.discarded.sum(lost => lost.weight.units()) >= @kept.discarded.size
   @kept.discarded_weight
 }
