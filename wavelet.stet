@@ -56,43 +56,44 @@ pub fn Synopsis.add(edit self, value: Int) {
     survives_a_new_value(old @values, value, @kept, waiting.start, waiting.level)
   }
 
-  var right = Block { start: @size, level: 0, sum: value }
-  while @blocks.last() is some(left) and left.level == right.level {
-    invariant covers(@blocks, @values, right.start)
-    invariant right.summarizes(@values) and right.start + (1 << right.level) == @values.size
-    invariant @blocks.sum(waiting => waiting.sum) + right.sum == @values.sum()
-    invariant every seen in @kept.seen() { seen.describes(@values) }
-    invariant every waiting in @blocks { not @kept.has(waiting.start) }
-    invariant not @kept.has(right.start)
-    invariant every middle: Int {
-      if middle > @size { not @kept.has(middle) }
-    }
-
-    invariant every waiting in @blocks { is_recorded(@values, @kept, waiting.start, waiting.level) }
-    invariant is_recorded(@values, @kept, right.start, right.level)
-    invariant every waiting in @blocks { waiting.start + (1 << waiting.level) <= right.start }
-    invariant @kept.seen().size + @blocks.size <= @size
+  @blocks.push(Block { start: @size, level: 0, sum: value })
+  @size += 1
+  while @has_pair() {
     decreases @blocks.size
 
-    detail = contrast(left, right)
-    prove left.summarizes(@values)
-    prove detail.describes(@values)
-    spec before = @kept
-    @kept.offer(detail)
-    prove every seen in @kept.seen() { seen == detail or before.seen().has(seen) }
-    prove every waiting in @blocks {
-      is_recorded(@values, @kept, waiting.start, waiting.level)
-    } by {
-      survives_an_offer(@values, before, @kept, right.start, waiting.start, waiting.level)
-    }
+    @join_pair()
+  }
+}
 
-    proof survives_an_offer(@values, before, @kept, right.start, right.start, right.level)
-    right = join(left, right)
-    _ = @blocks.pop()
+// Whether the last two blocks are the same size.
+fn Synopsis.has_pair(self) -> Bool {
+  @blocks.size >= 2 and @blocks[@blocks.size - 2].level == @blocks[@blocks.size - 1].level
+}
+
+// Replaces the last two blocks with their sum, and offers their difference to the shortlist.
+fn Synopsis.join_pair(edit self) {
+  proved require @blocks.size >= 2
+    and @blocks[@blocks.size - 2].level == @blocks[@blocks.size - 1].level
+
+  claim @blocks.size == old @blocks.size - 1
+  claim @values == old @values and @kept.budget == old @kept.budget
+
+  (left, right) = (@blocks[@blocks.size - 2], @blocks[@blocks.size - 1])
+  detail = contrast(left, right)
+  prove left.summarizes(@values) and right.summarizes(@values)
+  prove detail.describes(@values)
+  prove every waiting in @blocks {
+    waiting == right or waiting.start + (1 << waiting.level) <= right.start
   }
 
-  @blocks.push(right)
-  @size += 1
+  @kept.offer(detail)
+  prove every seen in @kept.seen() { seen == detail or (old @kept).seen().has(seen) }
+  prove every waiting in @blocks { is_recorded(@values, @kept, waiting.start, waiting.level) } by {
+    survives_an_offer(@values, old @kept, @kept, right.start, waiting.start, waiting.level)
+  }
+
+  @blocks.truncate(@blocks.size - 2)
+  @blocks.push(join(left, right))
 }
 
 pub fn Synopsis.add_all(edit self, values: [Int]) {
