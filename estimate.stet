@@ -87,7 +87,11 @@ fn sum_inside(
       share,
     )
 
-    sum = sum.plus(product(share, half - (position - middle).abs()))
+    // Most details aren't kept, and skipping those makes a query about twice as fast.
+    if share != 0 {
+      sum = sum.plus(product(share, half - (position - middle).abs()))
+    }
+
     if position >= middle { start = middle }
     level -= 1
   }
