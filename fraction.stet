@@ -96,7 +96,8 @@ pub Fraction is Shown {
     magnitude = @big_units().abs()
     var text = "{sign}{magnitude.shr(64)}", places = if @high < 0 { 0 -% @low } else { @low }
     if places != 0 { text.push('.') }
-    while places != 0 {
+    for _ in 0..64 {
+      if places == 0 { break }
       text.add("{places.mul_high(10)}")
       places *%= 10
     }
