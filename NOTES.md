@@ -12,3 +12,10 @@
 5. The squared error that I'm told is the real one: the sum of (value - estimate)² over my whole series.
 6. My series can be any length, and no answer depends on a value that I didn't add.
 7. The answers agree with each other: a range's sum, or a span of an overview, is the sum of the estimates in it.
+
+## Other rules
+- Of two details that weigh the same, the one whose middle comes earlier is kept.
+- Estimates aren't clamped. With a small budget, one can lie outside the range of the values, or even of an Int.
+- In an overview of `count` spans, span `i` starts at `size * i / count`, rounded down. An empty series has no spans.
+- `Fraction.round` takes a half to the even number. `Fraction.to_int` is none unless the number is whole and fits in an Int.
+- A negative budget, or an overview of fewer than one span, is the caller's mistake: it's refused when the program is built, or else it panics.
