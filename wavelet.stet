@@ -152,6 +152,7 @@ fn Synopsis.sum_before(self, position: Int) -> Fraction {
 
 // Returns the details that are kept, from the heaviest to the lightest.
 pub fn Synopsis.details(self) -> List<Detail> {
+  claim is_permutation(result, @kept.items())
   claim result.size <= @kept.budget and (@kept.is_lossless() or result.size == @kept.budget)
   claim every detail in result { detail.describes(@values) }
   claim every lost in @kept.discarded {
