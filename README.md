@@ -55,5 +55,6 @@ These hold for every series, length and budget, of each call that returns.
 
 ## What's only tested
 - What the estimates are once something has been discarded, that they add up to the range sums, and that `squared_error()` is their real error. Tests compare these, and which of two tied details is kept, with a slow model that holds the whole series. A script checks the error on ten million values.
+- That at most one sum waits at each scale.
 - Overviews, and rounding a Fraction or turning it into text or a float.
 - That the arithmetic has room for any Ints. Overflow is checked at run time, so it would panic and not give a wrong answer.
