@@ -51,10 +51,10 @@ These hold for every series, length and budget, of each call that returns.
 - No more details are kept than the budget, and none is discarded while there's room.
 - Each detail has the right difference and weight for the values that it spans, and no discarded detail outweighs a kept one.
 - The blocks cover exactly the values that were added. Every difference inside them is kept, discarded or 0, and `squared_error()` is the total weight of those that were discarded.
+- At most one sum waits at each scale, so there are never more than 63.
 - `value_at` and `range_sum` answer every question that's in range, and no other.
 
 ## What's only tested
 - What the estimates are once something has been discarded, that they add up to the range sums, and that `squared_error()` is their real error. Tests compare these, and which of two tied details is kept, with a slow model that holds the whole series. A script checks the error on ten million values.
-- That at most one sum waits at each scale.
 - Overviews, and rounding a Fraction or turning it into text or a float.
 - That the arithmetic has room for any Ints. Overflow is checked at run time, so it would panic and not give a wrong answer.

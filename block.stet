@@ -54,6 +54,27 @@ pub spec fn reach(blocks: [Block], count: Int) -> Int {
   }
 }
 
+// Whether each block is smaller than all that come before it.
+pub spec fn one_per_level(blocks: [Block]) -> Bool {
+  every i in 1..blocks.size { blocks[i - 1].level > blocks[i].level }
+}
+
+// The same, except that the last block may be as large as the one before it.
+pub spec fn only_last_may_pair(blocks: [Block]) -> Bool {
+  every i in 1..blocks.size {
+    blocks[i - 1].level > blocks[i].level
+      or (i == blocks.size - 1 and blocks[i - 1].level == blocks[i].level)
+  }
+}
+
+pub proof fn few_blocks_wait(blocks: [Block]) {
+  require one_per_level(blocks)
+  claim blocks.size <= 63
+
+  prove every i in 0..blocks.size { blocks[i].level <= 62 - i }
+  prove blocks.size == 0 or blocks[blocks.size - 1].level <= 63 - blocks.size
+}
+
 pub fn Block.width(self) -> Int { 1 << @level }
 
 pub fn Block.end(self) -> Int { @start + @width() }

@@ -2,7 +2,7 @@
 
 pub module
 
-import ./block { Block, contrast, covers, join }
+import ./block { Block, contrast, covers, join, one_per_level, only_last_may_pair }
 import ./estimate
 import ./fraction { units_in_one }
 import ./recorded { is_recorded, survives_a_new_value, survives_an_offer }
@@ -39,10 +39,15 @@ pub type Synopsis {
     if middle >= @size { not @kept.has(middle) }
   }
   claim every waiting in @blocks { is_recorded(@values, @kept, waiting.start, waiting.level) }
+  // Two blocks are only the same size partway through an add, where no caller sees them.
+  claim every pub method {
+    if one_per_level((old self).blocks) { one_per_level(@blocks) }
+  }
 
 // Starts an empty series that keeps at most `budget` details. Memory is only used as they're found.
 pub fn Synopsis.new(budget: Budget) -> Synopsis {
   claim result.values == [] and result.kept.budget == budget
+  claim one_per_level(result.blocks)
 
   Synopsis { size: 0, blocks: [], kept: Shortlist.new(budget), values: proof_only([]) }
 }
@@ -59,6 +64,7 @@ pub fn Synopsis.add(edit self, value: Int) {
   @blocks.push(Block { start: @size, level: 0, sum: value })
   @size += 1
   while @has_pair() {
+    invariant if one_per_level(old @blocks) { only_last_may_pair(@blocks) }
     decreases @blocks.size
 
     @join_pair()
@@ -76,6 +82,7 @@ fn Synopsis.join_pair(edit self) {
     and @blocks[@blocks.size - 2].level == @blocks[@blocks.size - 1].level
 
   claim @blocks.size == old @blocks.size - 1
+  claim if only_last_may_pair(old @blocks) { only_last_may_pair(@blocks) }
   claim @values == old @values and @kept.budget == old @kept.budget
 
   (left, right) = (@blocks[@blocks.size - 2], @blocks[@blocks.size - 1])

@@ -19,6 +19,15 @@ test "at most one block waits at each scale" {
   expect synopsis_of(List.filled(13, 1)).blocks.map(block => block.width()) == [8, 4, 1]
 }
 
+test "a block waits for each bit that's set in the size" {
+  var synopsis = Synopsis.new(budget: 3)
+  for size in 1..=2100 {
+    synopsis.add(size)
+    expect synopsis.blocks.map(block => block.width()).reversed()
+      == List.filled_by(12, level => size & (1 << level)).filter(bit => bit != 0)
+  }
+}
+
 fn Synopsis.middles(self) -> List<Int> { @details().map(detail => detail.middle) }
 
 test "a detail is the difference between the halves of a block" {
