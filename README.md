@@ -53,8 +53,9 @@ These hold for every series, length and budget, of each call that returns.
 - The blocks cover exactly the values that were added. Every difference inside them is kept, discarded or 0, and `squared_error()` is the total weight of those that were discarded.
 - At most one sum waits at each scale, so there are never more than 63.
 - `value_at` and `range_sum` answer every question that's in range, and no other.
+- An overview has `count` spans, or one for each value if that's fewer. Span `i` of `n` starts at `size * i / n`, rounded down. The spans cover the series with no gap or overlap, and their widths differ by at most 1.
 
 ## What's only tested
 - What the estimates are once something has been discarded, that they add up to the range sums, and that `squared_error()` is their real error. Tests compare these, and which of two tied details is kept, with a slow model that holds the whole series. A script checks the error on ten million values.
-- Overviews, and rounding a Fraction or turning it into text or a float.
+- Rounding a Fraction or turning it into text or a float.
 - That the arithmetic has room for any Ints. Overflow is checked at run time, so it would panic and not give a wrong answer.

@@ -139,9 +139,31 @@ pub fn Synopsis.range_sum(self, start: Int, end: Int) -> Fraction? {
 // Divides the series into `count` spans, whose widths differ by at most 1. A series that's too
 // short for that gets one span for each value.
 pub fn Synopsis.overview(self, count: SpanCount) -> List<Span> {
+  claim result.size == min(count, @size)
+  claim every i, span in result {
+    span.start == boundary(@size, result.size, i)
+      and span.end == boundary(@size, result.size, i + 1)
+  }
+
+  // No value is left out or counted twice, and no span is much wider than another.
+  claim if @size > 0 {
+    result[0].start == 0 and result[result.size - 1].end == @size
+  }
+
+  claim every i in 1..result.size { result[i].start == result[i - 1].end }
+  claim every span in result { 0 <= span.end - span.start - @size / result.size <= 1 }
+
   parts = min(count, @size)
   var spans = List<Span>(), start = 0, before_start = Fraction.of(0)
   for part in 0..parts {
+    invariant spans.size == part and start == boundary(@size, parts, part)
+    invariant every i, span in spans {
+      span.start == boundary(@size, parts, i) and span.end == boundary(@size, parts, i + 1)
+    }
+
+    invariant every span in spans { 0 <= span.end - span.start - @size / parts <= 1 }
+
+    proof boundaries_are_even(@size, parts, part)
     end = Int(i128(@size) * (part + 1) / parts)
     before_end = @sum_before(end)
     spans.push(Span { start, end, sum: before_end.minus(before_start) })
@@ -149,6 +171,19 @@ pub fn Synopsis.overview(self, count: SpanCount) -> List<Span> {
   }
 
   spans
+}
+
+// Where one of an overview's spans starts, and the one before it ends.
+spec fn boundary(size: Int, parts: Int, part: Int) -> Int {
+  if parts > 0 { size * part / parts } else { 0 }
+}
+
+proof fn boundaries_are_even(size: Int, parts: Int, part: Int) {
+  require 0 <= part < parts <= size
+
+  spec (start, end) = (boundary(size, parts, part), boundary(size, parts, part + 1))
+  claim 0 <= start < end <= size
+  claim 0 <= end - start - size / parts <= 1
 }
 
 fn Synopsis.sum_before(self, position: Int) -> Fraction {

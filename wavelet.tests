@@ -110,6 +110,11 @@ test "an overview gives each span's mean" {
     == [(0, 2, 1.5), (2, 4, 10.0), (4, 7, 5.0)]
 }
 
+test "a span's start is rounded down" {
+  starts = [4, 6, 7].map(count => synopsis_of(List.filled(11, 0)).overview(count).map(s => s.start))
+  expect starts == [[0, 2, 5, 8], [0, 1, 3, 5, 7, 9], [0, 1, 3, 4, 6, 7, 9]]
+}
+
 test "an overview covers the series evenly" (values: List<Int>, budget: u8, count: SpanCount) {
   synopsis = synopsis_of(values, budget)
   spans = synopsis.overview(count)
