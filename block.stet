@@ -96,10 +96,18 @@ pub fn contrast(left: Block, right: Block) -> Detail {
   Detail { start: left.start, middle: right.start, end: right.end(), difference, weight }
 }
 
+// An amount divided by 2^level, in a Fraction's units.
+pub spec fn share_of(amount: Int, level: Int) -> Int {
+  claim if 0 <= level <= 64 { result * (1 << level) == amount * units_in_one }
+
+  if 0 <= level <= 64 { amount * (1 << (64 - level)) } else { 0 }
+}
+
 // Shares a block's sum or difference among its values, and returns one share in a Fraction's units.
 // A share is within an Int's range, so its units fit in an i128.
 pub fn per_value(amount: i128, level: Level) -> i128 {
   claim result * (1 << level) == amount * units_in_one
+  claim result == share_of(amount, level)
 
   amount * (units_in_one >> level)
 }

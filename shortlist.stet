@@ -36,6 +36,11 @@ pub spec fn Shortlist.is_lossless(self) -> Bool { @discarded.size == 0 }
 
 pub spec fn Shortlist.has(self, middle: Int) -> Bool { @differences.has(middle) }
 
+// The difference that's kept at a middle. One that isn't kept counts as 0.
+pub spec fn Shortlist.difference_or_zero(self, middle: Int) -> Int {
+  @differences.get(middle) else 0
+}
+
 // Whether a difference is kept, or is known to have been discarded, or is 0 and needs no record.
 pub spec fn Shortlist.accounts_for(self, middle: Int, difference: Int) -> Bool {
   if @differences.get(middle) is some(kept) { return kept == difference }

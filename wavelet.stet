@@ -5,6 +5,7 @@ pub module
 import ./block { Block, contrast, covers, join, one_per_level, only_last_may_pair }
 import ./estimate
 import ./fraction { units_in_one }
+import ./rebuilt { lossless_blocks_are_exact, rebuild, sum_in_units, whole_blocks_are_exact }
 import ./recorded { is_recorded, survives_a_new_value, survives_an_offer }
 import ./shortlist { Shortlist }
 
@@ -18,6 +19,10 @@ pub type SpanCount = Int where it >= 1
 pub data Span { start: Int, end: Int, sum: Fraction } where 0 <= start < end
 
 pub fn Span.mean(self) -> F64 { @sum.to_float() / F64(@end - @start) }
+
+spec fn Span.sums_up(self, estimates: [Int]) -> Bool {
+  @end <= estimates.size and @sum.units() == estimates[@start..@end].sum()
+}
 
 pub type Synopsis {
   // How many values have been added.
@@ -43,6 +48,20 @@ pub type Synopsis {
   claim every pub method {
     if one_per_level((old self).blocks) { one_per_level(@blocks) }
   }
+
+// The estimate of each value, in a Fraction's units. Every answer is stated in terms of these.
+pub spec fn Synopsis.estimates(self) -> [Int] {
+  claim result.size == @size
+  claim result.sum() == @values.sum() * units_in_one
+  claim if @kept.is_lossless() { result == @values.map(value => value * units_in_one) }
+
+  proof whole_blocks_are_exact(@blocks, @kept, @values, @blocks.size)
+  proof if @kept.is_lossless() {
+    lossless_blocks_are_exact(@blocks, @kept, @values, @blocks.size)
+  }
+
+  rebuild(@blocks, @kept)
+}
 
 // Starts an empty series that keeps at most `budget` details. Memory is only used as they're found.
 pub fn Synopsis.new(budget: Budget) -> Synopsis {
@@ -119,6 +138,7 @@ pub fn Synopsis.total(self) -> i128 {
 // Estimates the value at an index, counted from 0. Returns none if the series has no such index.
 pub fn Synopsis.value_at(self, index: Int) -> Fraction? {
   claim (result is not none) == (0 <= index < @size)
+  claim if result is some(value) { value.units() == @estimates()[index] }
   claim if result is some(value) and @kept.is_lossless() { value == Fraction.of(@values[index]) }
 
   if 0 <= index < @size { @range_sum(index, index + 1) } else { none }
@@ -128,11 +148,18 @@ pub fn Synopsis.value_at(self, index: Int) -> Fraction? {
 // 0 <= start <= end <= size.
 pub fn Synopsis.range_sum(self, start: Int, end: Int) -> Fraction? {
   claim (result is not none) == (0 <= start <= end <= @size)
+  claim if result is some(sum) { sum.units() == @estimates()[start..end].sum() }
   claim if result is some(sum) and (@kept.is_lossless() or end - start == @size) {
     sum.units() == @values[start..end].sum() * units_in_one
   }
 
   if not (0 <= start <= end <= @size) { return none }
+  prove if @kept.is_lossless() {
+    @estimates()[start..end].sum() == @values[start..end].sum() * units_in_one
+  } by {
+    sum_in_units(@values, start, end)
+  }
+
   @sum_before(end).minus(@sum_before(start))
 }
 
@@ -144,6 +171,8 @@ pub fn Synopsis.overview(self, count: SpanCount) -> List<Span> {
     span.start == boundary(@size, result.size, i)
       and span.end == boundary(@size, result.size, i + 1)
   }
+
+  claim every span in result { span.sums_up(@estimates()) }
 
   // No value is left out or counted twice, and no span is much wider than another.
   claim if @size > 0 {
@@ -161,6 +190,8 @@ pub fn Synopsis.overview(self, count: SpanCount) -> List<Span> {
       span.start == boundary(@size, parts, i) and span.end == boundary(@size, parts, i + 1)
     }
 
+    invariant 0 <= start <= @size and before_start.units() == @estimates()[..start].sum()
+    invariant every span in spans { span.sums_up(@estimates()) }
     invariant every span in spans { 0 <= span.end - span.start - @size / parts <= 1 }
 
     proof boundaries_are_even(@size, parts, part)
@@ -188,6 +219,7 @@ proof fn boundaries_are_even(size: Int, parts: Int, part: Int) {
 
 fn Synopsis.sum_before(self, position: Int) -> Fraction {
   require 0 <= position <= @size
+  claim result.units() == @estimates()[..position].sum()
 
   estimate.sum_before(@blocks, @kept, position, @values)
 }

@@ -62,12 +62,12 @@ test "weights that a float would call equal are told apart" {
   expect synopsis_of([large - 1, 0, large, 0], budget: 1).middles() == [3]
 }
 
-fn Synopsis.estimates(self) -> List<Fraction> {
+fn Synopsis.every_value(self) -> List<Fraction> {
   List.filled_by(@size, index => @value_at(index) else panic("the index is in the series"))
 }
 
 test "estimates sharpen as the budget grows" {
-  estimates = [0, 1, 2, 3].map(budget => "{synopsis_of([9, 7, 3, 6], budget).estimates()}")
+  estimates = [0, 1, 2, 3].map(budget => "{synopsis_of([9, 7, 3, 6], budget).every_value()}")
   expect estimates
     == ["[6.25, 6.25, 6.25, 6.25]", "[8, 8, 4.5, 4.5]", "[8, 8, 3, 6]", "[9, 7, 3, 6]"]
 }
@@ -75,18 +75,18 @@ test "estimates sharpen as the budget grows" {
 test "with enough budget every value comes back" (values: List<Int>) {
   // Each block that's still waiting stands for one value without using any of the budget.
   synopsis = synopsis_of(values, budget: values.size - values.size.count_ones())
-  expect synopsis.estimates() == values.map(value => Fraction.of(value))
+  expect synopsis.every_value() == values.map(value => Fraction.of(value))
   expect synopsis.squared_error() == Fraction.of(0)
 }
 
 test "a constant series of any length needs no budget" {
   size = each(0..70)
-  expect synopsis_of(List.filled(size, -5)).estimates() == List.filled(size, Fraction.of(-5))
+  expect synopsis_of(List.filled(size, -5)).every_value() == List.filled(size, Fraction.of(-5))
 }
 
 test "an estimate may lie outside an Int's range" {
   (low, high) = (Int.min_value(), Int.max_value())
-  estimates = synopsis_of([high, low, high, high], budget: 1).estimates()
+  estimates = synopsis_of([high, low, high, high], budget: 1).every_value()
   expect "{estimates[0]}" == "13835058055282163710.75"
 }
 
