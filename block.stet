@@ -91,6 +91,8 @@ pub fn contrast(left: Block, right: Block) -> Detail {
     if left.summarizes(values) and right.summarizes(values) { result.describes(values) }
   }
 
+  claim result.weight.units() == weight_of(left.sum - right.sum, left.level + 1)
+
   difference = left.sum - right.sum
   weight = product(per_value(difference, left.level + 1), difference)
   Detail { start: left.start, middle: right.start, end: right.end(), difference, weight }
@@ -101,6 +103,16 @@ pub spec fn share_of(amount: Int, level: Int) -> Int {
   claim if 0 <= level <= 64 { result * (1 << level) == amount * units_in_one }
 
   if 0 <= level <= 64 { amount * (1 << (64 - level)) } else { 0 }
+}
+
+// The weight of a difference across 2^level values, in a Fraction's units.
+pub spec fn weight_of(difference: Int, level: Int) -> Int {
+  share_of(difference, level) * difference
+}
+
+// The total weight of the details whose middles are in from..to.
+pub spec fn weight_within(details: [Detail], from: Int, to: Int) -> Int {
+  details.sum(detail => if from <= detail.middle < to { detail.weight.units() } else { 0 })
 }
 
 // Shares a block's sum or difference among its values, and returns one share in a Fraction's units.

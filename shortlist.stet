@@ -21,6 +21,7 @@ pub type Shortlist {
   }
   claim @discarded_weight.units() == @discarded.sum(lost => lost.weight.units())
   claim every detail in @seen() { detail.difference != 0 }
+  claim every lost in @discarded { not @has(lost.middle) }
   claim @differences.size == @details.size
   claim every detail in @items() { @differences.get(detail.middle) == detail.difference }
   claim every middle: Int {
@@ -48,10 +49,12 @@ pub spec fn Shortlist.accounts_for(self, middle: Int, difference: Int) -> Bool {
     or any lost in @discarded { lost.middle == middle and lost.difference == difference }
 }
 
-// Whether this shortlist still accounts for all that an earlier one did, and has at most one new
-// middle.
-pub spec fn Shortlist.follows(self, before: Shortlist, offered: Int) -> Bool {
-  (every middle, _ in @differences { middle == offered or before.has(middle) })
+// Whether this shortlist still accounts for all that an earlier one did, and has seen nothing new
+// but the detail that was offered.
+pub spec fn Shortlist.follows(self, before: Shortlist, offered: Detail) -> Bool {
+  new = if offered.difference == 0 { [] } else { [offered] }
+  is_permutation(@seen(), before.seen() + new)
+    and (every middle, _ in @differences { middle == offered.middle or before.has(middle) })
     and (every middle, difference in before.differences { @accounts_for(middle, difference) })
     and every lost in before.discarded { @discarded.has(lost) }
 }
@@ -68,10 +71,10 @@ pub fn Shortlist.new(budget: Budget) -> Shortlist {
 
 // Adds a detail, and discards the lightest if there are then too many.
 pub fn Shortlist.offer(edit self, detail: Detail) {
-  proved require not @has(detail.middle)
+  proved require every other in @seen() { other.middle != detail.middle }
 
   claim @accounts_for(detail.middle, detail.difference)
-  claim @follows(old self, detail.middle)
+  claim @follows(old self, detail)
 
   // No detail goes unaccounted for.
   claim if detail.difference == 0 {

@@ -2,11 +2,11 @@
 
 pub module
 
-import ./block { Block, contrast, covers, join, one_per_level, only_last_may_pair }
+import ./block { Block, contrast, covers, join, one_per_level, only_last_may_pair, weight_within }
 import ./estimate
 import ./fraction { units_in_one }
 import ./rebuilt { lossless_blocks_are_exact, rebuild, sum_in_units, whole_blocks_are_exact }
-import ./recorded { is_recorded, survives_a_new_value, survives_an_offer }
+import ./recorded { is_recorded, offer_adds_its_weight, survives_a_new_value, survives_an_offer }
 import ./shortlist { Shortlist }
 
 pub type Budget = shortlist.Budget
@@ -39,9 +39,8 @@ pub type Synopsis {
   claim every detail in @kept.seen() { detail.describes(@values) }
   claim @kept.seen().size + @blocks.size <= @size
   // A detail's middle is strictly inside a block, so the next one's can't be taken already.
-  claim every waiting in @blocks { not @kept.has(waiting.start) }
-  claim every middle: Int {
-    if middle >= @size { not @kept.has(middle) }
+  claim every waiting in @blocks {
+    every detail in @kept.seen() { detail.middle != waiting.start }
   }
   claim every waiting in @blocks { is_recorded(@values, @kept, waiting.start, waiting.level) }
   // Two blocks are only the same size partway through an add, where no caller sees them.
@@ -112,10 +111,13 @@ fn Synopsis.join_pair(edit self) {
     waiting == right or waiting.start + (1 << waiting.level) <= right.start
   }
 
+  prove weight_within(@kept.seen(), right.start, right.start + 1) == 0
+
   @kept.offer(detail)
+  proof offer_adds_its_weight(old @kept, @kept, detail, right.start)
   prove every seen in @kept.seen() { seen == detail or (old @kept).seen().has(seen) }
   prove every waiting in @blocks { is_recorded(@values, @kept, waiting.start, waiting.level) } by {
-    survives_an_offer(@values, old @kept, @kept, right.start, waiting.start, waiting.level)
+    survives_an_offer(@values, old @kept, @kept, detail, waiting.start, waiting.level)
   }
 
   @blocks.truncate(@blocks.size - 2)
