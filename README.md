@@ -49,6 +49,7 @@ These hold for every series, length and budget, of each call that returns.
 - `total()`, and `range_sum` over the whole series, are the exact sum of the values.
 - When the squared error is 0, every value and every range sum comes back exactly. A budget of `size - 1` is always enough for that.
 - Whatever was discarded, `value_at` gives just what the inverse Haar transform makes from the blocks' sums and the details that are kept. A range's sum, or a span's, is the sum of those estimates.
+- `squared_error()` is the real sum of (value - estimate)² over the series, so no estimate is off by more than its square root.
 - No more details are kept than the budget, and none is discarded while there's room.
 - Each detail has the right difference and weight for the values that it spans, and no discarded detail outweighs a kept one.
 - The blocks cover exactly the values that were added. Every difference inside them is kept, discarded or 0, and `squared_error()` is the total weight of those that were discarded.
@@ -57,6 +58,6 @@ These hold for every series, length and budget, of each call that returns.
 - An overview has `count` spans, or one for each value if that's fewer. Span `i` of `n` starts at `size * i / n`, rounded down. The spans cover the series with no gap or overlap, and their widths differ by at most 1.
 
 ## What's only tested
-- That `squared_error()` is the estimates' real error. Tests compare it, and which of two tied details is kept, with a slow model that holds the whole series. A script checks the error on ten million values.
+- Which of two tied details is kept. Tests compare that with a slow model that holds the whole series.
 - Rounding a Fraction or turning it into text or a float.
 - That the arithmetic has room for any Ints. Overflow is checked at run time, so it would panic and not give a wrong answer.

@@ -5,6 +5,7 @@ pub module
 import ./block { Block, contrast, covers, join, one_per_level, only_last_may_pair, weight_within }
 import ./estimate
 import ./fraction { units_in_one }
+import ./loss { error_is_discarded_weight, no_miss_exceeds_the_sum, square, squared_misses }
 import ./rebuilt { lossless_blocks_are_exact, rebuild, sum_in_units, whole_blocks_are_exact }
 import ./recorded { is_recorded, offer_adds_its_weight, survives_a_new_value, survives_an_offer }
 import ./shortlist { Shortlist }
@@ -240,10 +241,18 @@ pub fn Synopsis.details(self) -> List<Detail> {
 
 // Returns the sum of (value - estimate)² over the whole series. It's exact, and not a bound.
 pub fn Synopsis.squared_error(self) -> Fraction {
+  claim result.units() * units_in_one == squared_misses(@values, @estimates())
+  claim every i in 0..@size {
+    square(@values[i] * units_in_one - @estimates()[i]) <= result.units() * units_in_one
+  } by {
+    no_miss_exceeds_the_sum(@values, @estimates(), i)
+  }
+
   claim result.units() == @kept.discarded.sum(lost => lost.weight.units())
   claim (result == Fraction.of(0)) == @kept.is_lossless()
   claim if @kept.budget >= @size - 1 { result == Fraction.of(0) }
 
+  proof error_is_discarded_weight(@blocks, @kept, @values)
   prove every lost in @kept.discarded { lost.weight.units() > 0 } by {
     prove lost.describes(@values) and lost.difference != 0
     prove lost.difference * lost.difference > 0
