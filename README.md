@@ -56,8 +56,9 @@ These hold for every series, length and budget, of each call that returns.
 - At most one sum waits at each scale, so there are never more than 63.
 - `value_at` and `range_sum` answer every question that's in range, and no other.
 - An overview has `count` spans, or one for each value if that's fewer. Span `i` of `n` starts at `size * i / n`, rounded down. The spans cover the series with no gap or overlap, and their widths differ by at most 1.
+- Asking a Synopsis a question never panics, and always ends.
 
 ## What's only tested
 - Which of two tied details is kept. Tests compare that with a slow model that holds the whole series.
 - Rounding a Fraction or turning it into text or a float.
-- That the arithmetic has room for any Ints. Overflow is checked at run time, so it would panic and not give a wrong answer.
+- That `add` has room for any Ints. Overflow is checked at run time, so it would panic and not give a wrong answer.

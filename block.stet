@@ -35,6 +35,20 @@ pub spec fn Block.summarizes(self, values: [Int]) -> Bool {
   0 <= @start and end <= values.size and @sum == values[@start..end].sum()
 }
 
+// Whether `count` Ints could have this sum.
+pub spec fn is_possible_sum(sum: Int, count: Int) -> Bool {
+  Int.min_value() * count <= sum <= Int.max_value() * count
+}
+
+pub spec fn Block.is_possible(self) -> Bool { is_possible_sum(@sum, 1 << @level) }
+
+pub proof fn sum_is_possible(values: [Int], start: Int, end: Int) {
+  require 0 <= start <= end <= values.size
+  require every value in values { Int.min_value() <= value <= Int.max_value() }
+
+  claim is_possible_sum(values[start..end].sum(), end - start)
+}
+
 // Whether the blocks summarize the values before `end`, in order, with no gap or overlap.
 pub spec fn covers(blocks: [Block], values: [Int], end: Int) -> Bool {
   (every block in blocks { block.summarizes(values) })
@@ -52,6 +66,14 @@ pub spec fn reach(blocks: [Block], count: Int) -> Int {
   } else {
     0
   }
+}
+
+pub proof fn first_blocks_sum(blocks: [Block], values: [Int], count: Int) {
+  require covers(blocks, values, values.size), 0 <= count <= blocks.size
+  claim 0 <= reach(blocks, count) <= values.size
+  claim blocks[..count].sum(block => block.sum) == values[..reach(blocks, count)].sum()
+
+  if count > 0 { first_blocks_sum(blocks, values, count - 1) }
 }
 
 // Whether each block is smaller than all that come before it.
@@ -87,6 +109,8 @@ pub fn join(left: Block, right: Block) -> Block {
 // Returns what `join` forgets about two neighbors.
 pub fn contrast(left: Block, right: Block) -> Detail {
   proved require left.level == right.level and right.start == left.start + (1 << left.level)
+  proved require left.level < 62 and left.is_possible() and right.is_possible()
+
   claim every values: [Int] {
     if left.summarizes(values) and right.summarizes(values) { result.describes(values) }
   }
@@ -115,11 +139,29 @@ pub spec fn weight_within(details: [Detail], from: Int, to: Int) -> Int {
   details.sum(detail => if from <= detail.middle < to { detail.weight.units() } else { 0 })
 }
 
+// Whether each of 2^level values would get a share of the amount that's at least -2^63 and less
+// than 2^63.
+pub spec fn can_be_shared(amount: Int, level: Level) -> Bool {
+  -(1 << 63) * (1 << level) <= amount < (1 << 63) * (1 << level)
+}
+
 // Shares a block's sum or difference among its values, and returns one share in a Fraction's units.
 // A share is within an Int's range, so its units fit in an i128.
 pub fn per_value(amount: i128, level: Level) -> i128 {
+  proved require can_be_shared(amount, level)
+
   claim result * (1 << level) == amount * units_in_one
   claim result == share_of(amount, level)
+  claim never panics
 
+  proof share_fits(amount, level)
+  prove amount * (units_in_one >> level) == share_of(amount, level)
   amount * (units_in_one >> level)
+}
+
+proof fn share_fits(amount: Int, level: Level) {
+  require can_be_shared(amount, level)
+  claim i128.min_value() <= share_of(amount, level) <= i128.max_value()
+
+  prove share_of(amount, level) * (1 << level) == amount * units_in_one
 }

@@ -1,6 +1,6 @@
 // Works out sums from what a synopsis has kept.
 
-import ./block { Block, covers, per_value, reach, share_of }
+import ./block { Block, covers, per_value, reach, share_of, sum_is_possible }
 import ./fraction { Fraction, product, units_in_one }
 import ./rebuilt {
   excess, rebuild, rebuild_block, starts_with_first_blocks, sum_of_prefix, whole_blocks_are_exact,
@@ -16,10 +16,13 @@ pub fn sum_before(
   values: ProofOnly<List<Int>>,
 ) -> Fraction {
   proved require covers(blocks, values, values.size) and 0 <= position <= values.size
+  proved require values.size <= Int.max_value()
   proved require every block in blocks { is_recorded(values, kept, block.start, block.level) }
 
   spec estimates = rebuild(blocks, kept)
   claim estimates.size == values.size and result.units() == estimates[..position].sum()
+  claim is_within(result.units(), 1 << 200)
+  claim never panics
 
   proof whole_blocks_are_exact(blocks, kept, values, blocks.size)
   var sum = Fraction.of(0)
@@ -27,6 +30,9 @@ pub fn sum_before(
     invariant 0 <= reach(blocks, index) <= position
     invariant sum.units() == values[..reach(blocks, index)].sum() * units_in_one
 
+    prove block.summarizes(values)
+    proof sum_is_possible(values, 0, reach(blocks, index))
+    prove is_within(sum.units(), 1 << 190)
     if position < block.end() {
       spec (before, inside) = (rebuild(blocks[..index], kept), rebuild_block(block, kept))
       proof whole_blocks_are_exact(blocks, kept, values, index)
@@ -40,6 +46,7 @@ pub fn sum_before(
     sum = sum.plus(Fraction.of(block.sum))
   }
 
+  proof sum_is_possible(values, 0, values.size)
   sum
 }
 
@@ -57,10 +64,14 @@ fn sum_inside(
   proved require block.summarizes(values)
     and block.start <= position < block.start + (1 << block.level)
   proved require is_recorded(values, kept, block.start, block.level)
+  proved require values.size <= Int.max_value()
 
   spec wanted = rebuild_block(block, kept)[..position - block.start].sum()
   claim result.units() == wanted
+  claim is_within(result.units(), 63 * (1 << 189))
+  claim never panics
 
+  proof sum_is_possible(values, block.start, block.start + (1 << block.level))
   proof sum_of_prefix(
     kept,
     block.start,
@@ -69,22 +80,28 @@ fn sum_inside(
     position - block.start,
   )
   var sum = product(per_value(block.sum, block.level), position - block.start)
+  proof product_is_bounded(share_of(block.sum, block.level), position - block.start)
   var start = block.start, level = block.level
   while level > 0 {
     invariant 0 <= level <= 62
       and block.start <= start <= position < start + (1 << level) <= values.size
     invariant sum.units() + excess(kept, start, level, position - start) == wanted
+    invariant is_recorded(values, kept, start, level)
+    invariant is_within(sum.units(), (63 - level) * (1 << 189))
 
     decreases level
 
     half = 1 << (level - 1)
     middle = start + half
-    share = per_value(kept.difference_at(middle) else 0, level)
     prove 1 << level == 2 * half
+    proof sum_is_possible(values, start, middle)
+    proof sum_is_possible(values, middle, middle + half)
+    share = per_value(kept.difference_at(middle) else 0, level)
     prove share == share_of(kept.difference_or_zero(middle), level)
 
     // Most details aren't kept, and skipping those makes a query about twice as fast.
     if share != 0 {
+      proof product_is_bounded(share, half - (position - middle).abs())
       sum = sum.plus(product(share, half - (position - middle).abs()))
     }
 
@@ -93,4 +110,11 @@ fn sum_inside(
   }
 
   sum
+}
+
+pub spec fn is_within(n: Int, limit: Int) -> Bool { -limit <= n <= limit }
+
+proof fn product_is_bounded(share: i128, count: Int) {
+  require 0 <= count <= 1 << 62
+  claim is_within(share * count, 1 << 189)
 }

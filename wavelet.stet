@@ -2,7 +2,10 @@
 
 pub module
 
-import ./block { Block, contrast, covers, join, one_per_level, only_last_may_pair, weight_within }
+import ./block {
+  Block, contrast, covers, first_blocks_sum, is_possible_sum, join, one_per_level,
+  only_last_may_pair, reach, sum_is_possible, weight_within,
+}
 import ./estimate
 import ./fraction { units_in_one }
 import ./loss { error_is_discarded_weight, no_miss_exceeds_the_sum, square, squared_misses }
@@ -105,8 +108,10 @@ fn Synopsis.join_pair(edit self) {
   claim @values == old @values and @kept.budget == old @kept.budget
 
   (left, right) = (@blocks[@blocks.size - 2], @blocks[@blocks.size - 1])
-  detail = contrast(left, right)
   prove left.summarizes(@values) and right.summarizes(@values)
+  proof sum_is_possible(@values, left.start, right.start)
+  proof sum_is_possible(@values, right.start, @size)
+  detail = contrast(left, right)
   prove detail.describes(@values)
   prove every waiting in @blocks {
     waiting == right or waiting.start + (1 << waiting.level) <= right.start
@@ -133,13 +138,25 @@ pub fn Synopsis.add_all(edit self, values: [Int]) {
 
 // Returns the exact sum of the series.
 pub fn Synopsis.total(self) -> i128 {
+  claim never panics
+  claim terminates
   claim result == @values.sum()
+
+  prove every count in 0..=@blocks.size {
+    is_possible_sum(@blocks[..count].sum(waiting => waiting.sum), reach(@blocks, count))
+      and 0 <= reach(@blocks, count) <= @size
+  } by {
+    first_blocks_sum(@blocks, @values, count)
+    sum_is_possible(@values, 0, reach(@blocks, count))
+  }
 
   @blocks.sum(waiting => waiting.sum)
 }
 
 // Estimates the value at an index, counted from 0. Returns none if the series has no such index.
 pub fn Synopsis.value_at(self, index: Int) -> Fraction? {
+  claim never panics
+  claim terminates
   claim (result is not none) == (0 <= index < @size)
   claim if result is some(value) { value.units() == @estimates()[index] }
   claim if result is some(value) and @kept.is_lossless() { value == Fraction.of(@values[index]) }
@@ -150,6 +167,8 @@ pub fn Synopsis.value_at(self, index: Int) -> Fraction? {
 // Estimates the sum of the values from `start` up to but not including `end`. Returns none unless
 // 0 <= start <= end <= size.
 pub fn Synopsis.range_sum(self, start: Int, end: Int) -> Fraction? {
+  claim never panics
+  claim terminates
   claim (result is not none) == (0 <= start <= end <= @size)
   claim if result is some(sum) { sum.units() == @estimates()[start..end].sum() }
   claim if result is some(sum) and (@kept.is_lossless() or end - start == @size) {
@@ -169,6 +188,8 @@ pub fn Synopsis.range_sum(self, start: Int, end: Int) -> Fraction? {
 // Divides the series into `count` spans, whose widths differ by at most 1. A series that's too
 // short for that gets one span for each value.
 pub fn Synopsis.overview(self, count: SpanCount) -> List<Span> {
+  claim never panics
+  claim terminates
   claim result.size == min(count, @size)
   claim every i, span in result {
     span.start == boundary(@size, result.size, i)
@@ -223,12 +244,16 @@ proof fn boundaries_are_even(size: Int, parts: Int, part: Int) {
 fn Synopsis.sum_before(self, position: Int) -> Fraction {
   require 0 <= position <= @size
   claim result.units() == @estimates()[..position].sum()
+  claim estimate.is_within(result.units(), 1 << 200)
+  claim never panics
 
   estimate.sum_before(@blocks, @kept, position, @values)
 }
 
 // Returns the details that are kept, from the heaviest to the lightest.
 pub fn Synopsis.details(self) -> List<Detail> {
+  claim never panics
+  claim terminates
   claim is_permutation(result, @kept.items())
   claim result.size <= @kept.budget and (@kept.is_lossless() or result.size == @kept.budget)
   claim every detail in result { detail.describes(@values) }
@@ -241,6 +266,8 @@ pub fn Synopsis.details(self) -> List<Detail> {
 
 // Returns the sum of (value - estimate)² over the whole series. It's exact, and not a bound.
 pub fn Synopsis.squared_error(self) -> Fraction {
+  claim never panics
+  claim terminates
   claim result.units() * units_in_one == squared_misses(@values, @estimates())
   claim every i in 0..@size {
     square(@values[i] * units_in_one - @estimates()[i]) <= result.units() * units_in_one
