@@ -56,9 +56,8 @@ These hold for every series, length and budget, of each call that returns.
 - At most one sum waits at each scale, so there are never more than 63.
 - `value_at` and `range_sum` answer every question that's in range, and no other.
 - An overview has `count` spans, or one for each value if that's fewer. Span `i` of `n` starts at `size * i / n`, rounded down. The spans cover the series with no gap or overlap, and their widths differ by at most 1.
-- Asking a Synopsis a question never panics, and always ends.
+- Adding any Ints to a Synopsis, or asking it any question, never panics and always ends. The one exception is adding to a series that already has 2^63 - 1 values.
 
 ## What's only tested
 - Which of two tied details is kept. Tests compare that with a slow model that holds the whole series.
 - Rounding a Fraction or turning it into text or a float.
-- That `add` has room for any Ints. Overflow is checked at run time, so it would panic and not give a wrong answer.

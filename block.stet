@@ -68,6 +68,29 @@ pub spec fn reach(blocks: [Block], count: Int) -> Int {
   }
 }
 
+pub proof fn joining_keeps_cover(
+  rest: [Block],
+  left: Block,
+  right: Block,
+  joined: Block,
+  values: [Int],
+) {
+  require covers(rest + [left, right], values, values.size), left.level == right.level
+  require joined.start == left.start,
+    joined.level == left.level + 1,
+    joined.sum == left.sum + right.sum
+
+  claim covers(rest + [joined], values, values.size)
+
+  (before, after) = (rest + [left, right], rest + [joined])
+  prove before[rest.size] == left and before[rest.size + 1] == right
+  prove right.start == reach(before, rest.size + 1)
+  prove left.summarizes(values) and right.summarizes(values)
+  prove joined.summarizes(values)
+  prove every i in 0..=rest.size { reach(after, i) == reach(before, i) }
+  prove reach(after, after.size) == reach(before, before.size)
+}
+
 pub proof fn first_blocks_sum(blocks: [Block], values: [Int], count: Int) {
   require covers(blocks, values, values.size), 0 <= count <= blocks.size
   claim 0 <= reach(blocks, count) <= values.size
@@ -109,13 +132,15 @@ pub fn join(left: Block, right: Block) -> Block {
 // Returns what `join` forgets about two neighbors.
 pub fn contrast(left: Block, right: Block) -> Detail {
   proved require left.level == right.level and right.start == left.start + (1 << left.level)
-  proved require left.level < 62 and left.is_possible() and right.is_possible()
+  proved require left.level < 62 and right.start + (1 << right.level) <= Int.max_value()
+  proved require left.is_possible() and right.is_possible()
 
   claim every values: [Int] {
     if left.summarizes(values) and right.summarizes(values) { result.describes(values) }
   }
 
   claim result.weight.units() == weight_of(left.sum - right.sum, left.level + 1)
+  claim never panics
 
   difference = left.sum - right.sum
   weight = product(per_value(difference, left.level + 1), difference)
@@ -131,6 +156,8 @@ pub spec fn share_of(amount: Int, level: Int) -> Int {
 
 // The weight of a difference across 2^level values, in a Fraction's units.
 pub spec fn weight_of(difference: Int, level: Int) -> Int {
+  claim result >= 0
+
   share_of(difference, level) * difference
 }
 

@@ -20,7 +20,7 @@ pub type Shortlist {
     every detail in @details.items() { lost.weight <= detail.weight }
   }
   claim @discarded_weight.units() == @discarded.sum(lost => lost.weight.units())
-  claim every detail in @seen() { detail.difference != 0 }
+  claim every detail in @seen() { detail.difference != 0 and detail.weight.units() >= 0 }
   claim every lost in @discarded { not @has(lost.middle) }
   claim @differences.size == @details.size
   claim every detail in @items() { @differences.get(detail.middle) == detail.difference }
@@ -72,6 +72,8 @@ pub fn Shortlist.new(budget: Budget) -> Shortlist {
 // Adds a detail, and discards the lightest if there are then too many.
 pub fn Shortlist.offer(edit self, detail: Detail) {
   proved require every other in @seen() { other.middle != detail.middle }
+  proved require detail.weight.units() >= 0
+  proved require (@seen() + [detail]).sum(other => other.weight.units()) <= 1 << 253
 
   claim @accounts_for(detail.middle, detail.difference)
   claim @follows(old self, detail)
@@ -84,15 +86,21 @@ pub fn Shortlist.offer(edit self, detail: Detail) {
   }
 
   claim @budget == old @budget
+  claim never panics
 
   // A detail that's missing is read as 0, so keeping this one would waste the budget.
   if detail.difference == 0 { return }
 
+  prove @items().sum(other => other.weight.units()) >= 0
+  prove 0 <= @discarded_weight.units() <= (1 << 253) - detail.weight.units()
   if @details.size < @budget {
     @details.push(detail, ranks_below)
     @differences[detail.middle] = detail.difference
   } else if @details.peek() is some(lightest) and ranks_below(lightest, detail) {
+    prove 0 <= lightest.weight.units() <= @items().sum(other => other.weight.units())
+    prove 0 <= @discarded_weight.units() <= (1 << 253) - lightest.weight.units()
     evicted = @details.replace_first(detail, ranks_below)
+    prove evicted == lightest
     prove @items().count(other => other.middle == evicted.middle) == 0
     prove every other in @items() { other.middle != evicted.middle }
     _ = @differences.swap_remove(evicted.middle)

@@ -3,9 +3,10 @@
 pub module
 
 import ./block {
-  Block, contrast, covers, first_blocks_sum, is_possible_sum, join, one_per_level,
-  only_last_may_pair, reach, sum_is_possible, weight_within,
+  Block, contrast, covers, first_blocks_sum, is_possible_sum, join, joining_keeps_cover,
+  one_per_level, only_last_may_pair, reach, sum_is_possible, weight_within,
 }
+import ./energy { a_value_adds_little, energy, most_per_value, pairing_adds_nothing }
 import ./estimate
 import ./fraction { units_in_one }
 import ./loss { error_is_discarded_weight, no_miss_exceeds_the_sum, square, squared_misses }
@@ -47,6 +48,7 @@ pub type Synopsis {
     every detail in @kept.seen() { detail.middle != waiting.start }
   }
   claim every waiting in @blocks { is_recorded(@values, @kept, waiting.start, waiting.level) }
+  claim energy(@blocks, @kept.seen()) <= @size * most_per_value()
   // Two blocks are only the same size partway through an add, where no caller sees them.
   claim every pub method {
     if one_per_level((old self).blocks) { one_per_level(@blocks) }
@@ -70,6 +72,7 @@ pub spec fn Synopsis.estimates(self) -> [Int] {
 pub fn Synopsis.new(budget: Budget) -> Synopsis {
   claim result.values == [] and result.kept.budget == budget
   claim one_per_level(result.blocks)
+  claim never panics
 
   Synopsis { size: 0, blocks: [], kept: Shortlist.new(budget), values: proof_only([]) }
 }
@@ -77,12 +80,18 @@ pub fn Synopsis.new(budget: Budget) -> Synopsis {
 // Adds a value to the end of the series.
 pub fn Synopsis.add(edit self, value: Int) {
   claim @values == old @values + [value] and @kept.budget == old @kept.budget
+  claim never panics except [series_is_full]
+  claim before series_is_full() { old @size == Int.max_value() }
+  claim terminates
+
+  if @size == Int.max_value() { series_is_full() }
 
   @values = proof_only(@values + [value])
   prove every waiting in @blocks { is_recorded(@values, @kept, waiting.start, waiting.level) } by {
     survives_a_new_value(old @values, value, @kept, waiting.start, waiting.level)
   }
 
+  proof a_value_adds_little(value)
   @blocks.push(Block { start: @size, level: 0, sum: value })
   @size += 1
   while @has_pair() {
@@ -92,6 +101,9 @@ pub fn Synopsis.add(edit self, value: Int) {
     @join_pair()
   }
 }
+
+// At a billion values a second, it would take 292 years to get here.
+fn series_is_full() -> never { panic("a series can't have more than 2^63 - 1 values") }
 
 // Whether the last two blocks are the same size.
 fn Synopsis.has_pair(self) -> Bool {
@@ -106,6 +118,7 @@ fn Synopsis.join_pair(edit self) {
   claim @blocks.size == old @blocks.size - 1
   claim if only_last_may_pair(old @blocks) { only_last_may_pair(@blocks) }
   claim @values == old @values and @kept.budget == old @kept.budget
+  claim never panics
 
   (left, right) = (@blocks[@blocks.size - 2], @blocks[@blocks.size - 1])
   prove left.summarizes(@values) and right.summarizes(@values)
@@ -119,6 +132,14 @@ fn Synopsis.join_pair(edit self) {
 
   prove weight_within(@kept.seen(), right.start, right.start + 1) == 0
 
+  spec rest = @blocks[..@blocks.size - 2]
+  spec joined = join(left, right)
+  proof pairing_adds_nothing(left.sum, right.sum, left.level)
+  prove @blocks == rest + [left, right]
+  proof joining_keeps_cover(rest, left, right, joined, @values)
+  prove energy(rest + [joined], @kept.seen() + [detail]) == energy(@blocks, @kept.seen())
+  prove (@kept.seen() + [detail]).sum(seen => seen.weight.units())
+    <= energy(rest + [joined], @kept.seen() + [detail])
   @kept.offer(detail)
   proof offer_adds_its_weight(old @kept, @kept, detail, right.start)
   prove every seen in @kept.seen() { seen == detail or (old @kept).seen().has(seen) }
@@ -128,10 +149,15 @@ fn Synopsis.join_pair(edit self) {
 
   @blocks.truncate(@blocks.size - 2)
   @blocks.push(join(left, right))
+  prove @blocks == rest + [joined]
+  prove energy(@blocks, @kept.seen()) <= energy(@blocks, (old @kept).seen() + [detail])
 }
 
 pub fn Synopsis.add_all(edit self, values: [Int]) {
   claim @values == old @values + values and @kept.budget == old @kept.budget
+  claim never panics except [series_is_full]
+  claim before series_is_full() { old @size + values.size > Int.max_value() }
+  claim terminates
 
   for value in values { @add(value) }
 }
