@@ -51,7 +51,7 @@ These hold for every series, length and budget, of each call that returns.
 - Whatever was discarded, `value_at` gives just what the inverse Haar transform makes from the blocks' sums and the details that are kept. A range's sum, or a span's, is the sum of those estimates.
 - `squared_error()` is the real sum of (value - estimate)² over the series, so no estimate is off by more than its square root.
 - No more details are kept than the budget, and none is discarded while there's room.
-- Each detail has the right difference and weight for the values that it spans, and no discarded detail outweighs a kept one.
+- Each detail has the right difference and weight for the values that it spans, and no discarded detail outweighs a kept one. Of two that weigh the same, the earlier one is kept. `details()` lists the heaviest first.
 - The blocks cover exactly the values that were added. Every difference inside them is kept, discarded or 0, and `squared_error()` is the total weight of those that were discarded.
 - At most one sum waits at each scale, so there are never more than 63.
 - `value_at` and `range_sum` answer every question that's in range, and no other.
@@ -59,5 +59,4 @@ These hold for every series, length and budget, of each call that returns.
 - Adding any Ints to a Synopsis, or asking it any question, never panics and always ends. The one exception is adding to a series that already has 2^63 - 1 values.
 
 ## What's only tested
-- Which of two tied details is kept. Tests compare that with a slow model that holds the whole series.
 - Rounding a Fraction or turning it into text or a float.

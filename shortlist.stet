@@ -19,6 +19,9 @@ pub type Shortlist {
   claim every lost in @discarded {
     every detail in @details.items() { lost.weight <= detail.weight }
   }
+  claim every lost in @discarded {
+    every detail in @details.items() { lost.weight < detail.weight or lost.middle > detail.middle }
+  }
   claim @discarded_weight.units() == @discarded.sum(lost => lost.weight.units())
   claim every detail in @seen() { detail.difference != 0 and detail.weight.units() >= 0 }
   claim every lost in @discarded { not @has(lost.middle) }

@@ -287,6 +287,15 @@ pub fn Synopsis.details(self) -> List<Detail> {
     every detail in result { lost.weight <= detail.weight }
   }
 
+  // Of two that weigh the same, the earlier one is kept.
+  claim every lost in @kept.discarded {
+    every detail in result {
+      if lost.weight == detail.weight { detail.middle < lost.middle }
+    }
+  }
+
+  claim every i in 1..result.size { result[i - 1].weight >= result[i].weight }
+
   @kept.heaviest_first()
 }
 
