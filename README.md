@@ -57,6 +57,7 @@ These hold for every series, length and budget, of each call that returns.
 - `value_at` and `range_sum` answer every question that's in range, and no other.
 - An overview has `count` spans, or one for each value if that's fewer. Span `i` of `n` starts at `size * i / n`, rounded down. The spans cover the series with no gap or overlap, and their widths differ by at most 1.
 - Adding any Ints to a Synopsis, or asking it any question, never panics and always ends. The one exception is adding to a series that already has 2^63 - 1 values.
+- A Fraction's `of`, `plus`, `minus`, `to_int` and comparisons are exact, and `round` gives the nearest whole number, with a half going to the even one.
 
 ## What's only tested
-- Rounding a Fraction or turning it into text or a float.
+- Turning a Fraction into text or a float, and so a span's `mean()`.

@@ -68,6 +68,12 @@ pub fn Fraction.minus(self, other: Fraction) -> Fraction {
 
 // Returns the nearest whole number. A half goes to the even one, so that ties don't add a bias.
 pub fn Fraction.round(self) -> Fraction {
+  spec moved = result.units() - @units()
+  claim result.units() % units_in_one == 0 and -units_in_one <= 2 * moved <= units_in_one
+  claim if 2 * moved == units_in_one or 2 * moved == -units_in_one {
+    result.units() % (2 * units_in_one) == 0
+  }
+
   half: u64 = 1 << 63
   floor = Fraction { ..self, low: 0 }
   goes_up = @low > half or (@low == half and @middle % 2 == 1)
@@ -78,6 +84,7 @@ pub fn Fraction.round(self) -> Fraction {
 // whole.
 pub fn Fraction.to_int(self) -> Int? {
   claim every n: Int { (result == n) == (@units() == n * units_in_one) }
+  claim never panics
 
   if @low != 0 or not (-1 <= @high <= 0) { return none }
   Int.of(@high * units_in_one + @middle)
@@ -107,6 +114,8 @@ pub Fraction is Shown {
 }
 
 fn Fraction.big_units(self) -> Integer {
+  claim result.value() == @units()
+
   whole = Integer.from_i128(@high).shl(64).add(Integer.from_i128(@middle))
   whole.shl(64).add(Integer.from_i128(@low))
 }

@@ -63,3 +63,24 @@ test "only a whole number that fits becomes an Int" {
 test "a fraction becomes the nearest float" (count: Int) {
   expect eighths(count).to_float() == F64(count) / 8.0
 }
+
+// Every digit is written, so the text is a second, independent way to the number.
+fn expect_faithful_text_and_float(number: Fraction) {
+  text = "{number}"
+  (whole, after_point) = text.cut('.')
+  places = after_point else ""
+  digits = Integer.parse_decimal(whole + places) else panic("it's a number")
+  expect digits.shl(64) == units_of(number).mul(Integer.from_int(10).pow(places.size))
+  expect not text.ends_with(".") and not places.ends_with("0")
+  expect text.to_float() == number.to_float()
+}
+
+test "any fraction's text is exact, and its float is the nearest" (number: Fraction) {
+  expect_faithful_text_and_float(number)
+}
+
+test "text and floats are right at the edges of each word" {
+  words: List<u64> = [0, 1, 1 << 63, u64.max_value()]
+  number = Fraction { high: each(extremes), middle: each(words), low: each(words) }
+  expect_faithful_text_and_float(number)
+}

@@ -110,6 +110,16 @@ test "an overview gives each span's mean" {
     == [(0, 2, 1.5), (2, 4, 10.0), (4, 7, 5.0)]
 }
 
+test "a span's mean is right when its sum is too large for an Int" {
+  extreme = each(Int.min_value(), Int.max_value())
+  means = synopsis_of(List.filled(11, extreme)).overview(3).map(span => span.mean())
+  expect means == List.filled(3, F64(extreme))
+}
+
+test "a span's mean keeps its binary places" {
+  expect synopsis_of([-9, -7, -3, -6]).overview(3).map(span => span.mean()) == [-6.25, -6.25, -6.25]
+}
+
 test "a span's start is rounded down" {
   starts = [4, 6, 7].map(count => synopsis_of(List.filled(11, 0)).overview(count).map(s => s.start))
   expect starts == [[0, 2, 5, 8], [0, 1, 3, 5, 7, 9], [0, 1, 3, 4, 6, 7, 9]]
