@@ -82,13 +82,7 @@ pub proof fn joining_keeps_cover(
 
   claim covers(rest + [joined], values, values.size)
 
-  (before, after) = (rest + [left, right], rest + [joined])
-  prove before[rest.size] == left and before[rest.size + 1] == right
-  prove right.start == reach(before, rest.size + 1)
-  prove left.summarizes(values) and right.summarizes(values)
   prove joined.summarizes(values)
-  prove every i in 0..=rest.size { reach(after, i) == reach(before, i) }
-  prove reach(after, after.size) == reach(before, before.size)
 }
 
 pub proof fn first_blocks_sum(blocks: [Block], values: [Int], count: Int) {
@@ -115,9 +109,6 @@ pub spec fn only_last_may_pair(blocks: [Block]) -> Bool {
 pub proof fn few_blocks_wait(blocks: [Block]) {
   require one_per_level(blocks)
   claim blocks.size <= 63
-
-  prove every i in 0..blocks.size { blocks[i].level <= 62 - i }
-  prove blocks.size == 0 or blocks[blocks.size - 1].level <= 63 - blocks.size
 }
 
 pub fn Block.width(self) -> Int { 1 << @level }
@@ -189,6 +180,4 @@ pub fn per_value(amount: i128, level: Level) -> i128 {
 proof fn share_fits(amount: Int, level: Level) {
   require can_be_shared(amount, level)
   claim i128.min_value() <= share_of(amount, level) <= i128.max_value()
-
-  prove share_of(amount, level) * (1 << level) == amount * units_in_one
 }

@@ -23,6 +23,4 @@ pub proof fn pairing_adds_nothing(left: Int, right: Int, level: Int) {
   require 0 <= level < 62
   claim weight_of(left, level) + weight_of(right, level)
     == weight_of(left + right, level + 1) + weight_of(left - right, level + 1)
-
-  prove 1 << (64 - level) == 2 * (1 << (64 - (level + 1)))
 }

@@ -32,7 +32,6 @@ pub proof fn error_is_discarded_weight(blocks: [Block], kept: Shortlist, values:
     == kept.discarded_weight.units() * units_in_one
 
   error_of_blocks(blocks, kept, values, blocks.size)
-  prove weight_within(kept.discarded, 0, values.size) == kept.discarded_weight.units()
 }
 
 proof fn error_of_blocks(blocks: [Block], kept: Shortlist, values: [Int], count: Int) {
@@ -53,7 +52,6 @@ proof fn error_of_blocks(blocks: [Block], kept: Shortlist, values: [Int], count:
     error_of_blocks(blocks, kept, values, count - 1)
     whole_blocks_are_exact(blocks, kept, values, count - 1)
     error_of_run(values, kept, last.start, last.level, share_of(last.sum, last.level))
-    prove blocks[..count][..count - 1] == blocks[..count - 1]
     prove rebuild(blocks[..count], kept) == before + inside
     prove values[..end] == values[..last.start] + values[last.start..end]
     misses_add_up(values[..last.start], before, values[last.start..end], inside)
@@ -78,9 +76,7 @@ proof fn error_of_run(values: [Int], kept: Shortlist, start: Int, level: Int, me
     (left, right) = (values[start..middle], values[middle..end])
     difference = left.sum() - right.sum()
     share = share_of(kept.difference_or_zero(middle), level)
-    missed = share_of(difference, level) - share
 
-    prove 1 << level == 2 * half and values[start..end] == left + right
     error_of_run(values, kept, start, level - 1, mean + share)
     error_of_run(values, kept, middle, level - 1, mean - share)
     misses_add_up(
@@ -90,25 +86,19 @@ proof fn error_of_run(values: [Int], kept: Shortlist, start: Int, level: Int, me
       rebuild_run(kept, middle, level - 1, mean - share),
     )
 
-    // Whatever is missed of the difference puts the two halves off in opposite directions.
     means_of_halves(left.sum(), right.sum(), level)
+
+    // Whatever is missed of the difference puts the two halves off in opposite directions, so the
+    // cross terms of their squares cancel.
+    missed = share_of(difference, level) - share
     prove share_of(left.sum(), level - 1) - (mean + share) == offset + missed
     prove share_of(right.sum(), level - 1) - (mean - share) == offset - missed
-    cross_terms_cancel(offset, missed, level)
+
     what_is_missed_is_discarded(kept, middle, difference, level)
     weights_add_up(kept.discarded, start + 1, middle, end)
   } else {
-    prove values[start..end] == [values[start]]
     prove weight_within(kept.discarded, start + 1, end) == 0
   }
-}
-
-proof fn cross_terms_cancel(a: Int, b: Int, level: Int) {
-  require 1 <= level <= 62
-  claim square(a + b) * (1 << (level - 1)) + square(a - b) * (1 << (level - 1))
-    == square(a) * (1 << level) + square(b) * (1 << level)
-
-  prove 1 << level == 2 * (1 << (level - 1))
 }
 
 proof fn what_is_missed_is_discarded(kept: Shortlist, middle: Int, difference: Int, level: Int) {
@@ -119,15 +109,7 @@ proof fn what_is_missed_is_discarded(kept: Shortlist, middle: Int, difference: I
   spec lost = weight_within(kept.discarded, middle, middle + 1)
   claim square(missed) * (1 << level) == lost * units_in_one
 
-  if kept.has(middle) {
-    prove every detail in kept.discarded { detail.middle != middle }
-    prove missed == 0 and lost == 0
-  } else {
-    prove every detail in kept.items() { detail.middle != middle }
-    prove weight_within(kept.items(), middle, middle + 1) == 0
-    prove missed == share_of(difference, level) and lost == missed * difference
-    prove missed * (1 << level) == difference * units_in_one
-  }
+  if not kept.has(middle) { prove weight_within(kept.items(), middle, middle + 1) == 0 }
 }
 
 proof fn misses_add_up(first: [Int], of_first: [Int], second: [Int], of_second: [Int]) {
@@ -139,9 +121,6 @@ proof fn misses_add_up(first: [Int], of_first: [Int], second: [Int], of_second: 
     last = second.size - 1
     misses_add_up(first, of_first, second[..last], of_second[..last])
     last_miss(second, of_second)
-    last_miss(first + second, of_first + of_second)
-    prove (first + second)[..first.size + last] == first + second[..last]
-    prove (of_first + of_second)[..first.size + last] == of_first + of_second[..last]
   }
 }
 
@@ -150,8 +129,6 @@ pub proof fn no_miss_exceeds_the_sum(values: [Int], estimates: [Int], index: Int
   claim square(values[index] * units_in_one - estimates[index]) <= squared_misses(values, estimates)
 
   last = values.size - 1
-  last_miss(values, estimates)
-  prove squared_misses(values[..last], estimates[..last]) >= 0
   if index < last {
     no_miss_exceeds_the_sum(values[..last], estimates[..last], index)
   }

@@ -38,7 +38,6 @@ pub proof fn run_keeps_its_mean(kept: Shortlist, start: Int, level: Int, mean: I
     share = share_of(kept.difference_or_zero(middle), level)
     run_keeps_its_mean(kept, start, level - 1, mean + share)
     run_keeps_its_mean(kept, middle, level - 1, mean - share)
-    prove 1 << level == 2 * (1 << (level - 1))
   }
 }
 
@@ -64,10 +63,8 @@ pub proof fn sum_of_prefix(kept: Shortlist, start: Int, level: Int, mean: Int, c
     share = share_of(kept.difference_or_zero(start + half), level)
     left = rebuild_run(kept, start, level - 1, mean + share)
     right = rebuild_run(kept, start + half, level - 1, mean - share)
-    prove rebuild_run(kept, start, level, mean) == left + right
     if count < half {
       sum_of_prefix(kept, start, level - 1, mean + share, count)
-      prove (left + right)[..count] == left[..count]
     } else {
       run_keeps_its_mean(kept, start, level - 1, mean + share)
       sum_of_prefix(kept, start + half, level - 1, mean - share, count - half)
@@ -83,7 +80,6 @@ pub proof fn starts_with_first_blocks(blocks: [Block], kept: Shortlist, count: I
 
   if count < blocks.size {
     starts_with_first_blocks(blocks[..blocks.size - 1], kept, count)
-    prove blocks[..blocks.size - 1][..count] == blocks[..count]
   }
 }
 
@@ -99,9 +95,6 @@ pub proof fn whole_blocks_are_exact(blocks: [Block], kept: Shortlist, values: [I
     last = blocks[count - 1]
     whole_blocks_are_exact(blocks, kept, values, count - 1)
     run_keeps_its_mean(kept, last.start, last.level, share_of(last.sum, last.level))
-    prove blocks[..count][..count - 1] == blocks[..count - 1]
-    prove estimates == rebuild(blocks[..count - 1], kept) + rebuild_block(last, kept)
-    prove last.summarizes(values)
     prove values[..end].sum() == values[..last.start].sum() + last.sum
   }
 }
@@ -131,8 +124,6 @@ pub proof fn means_of_halves(left: Int, right: Int, level: Int) {
 
   spec (mean, share) = (share_of(left + right, level), share_of(left - right, level))
   claim share_of(left, level - 1) == mean + share and share_of(right, level - 1) == mean - share
-
-  prove 1 << (64 - (level - 1)) == 2 * (1 << (64 - level))
 }
 
 pub proof fn lossless_blocks_are_exact(
@@ -149,12 +140,8 @@ pub proof fn lossless_blocks_are_exact(
 
   if count > 0 {
     last = blocks[count - 1]
-    end = reach(blocks, count)
     lossless_blocks_are_exact(blocks, kept, values, count - 1)
-    prove last.summarizes(values)
     lossless_run_is_exact(values, kept, last.start, last.level)
-    prove blocks[..count][..count - 1] == blocks[..count - 1]
-    prove values[..end] == values[..last.start] + values[last.start..end]
   }
 }
 

@@ -106,6 +106,9 @@ pub fn Shortlist.offer(edit self, detail: Detail) {
     prove evicted == lightest
     prove @items().count(other => other.middle == evicted.middle) == 0
     prove every other in @items() { other.middle != evicted.middle }
+
+    // One key goes and a new one comes, so the map stays the same size.
+    prove @has(evicted.middle) and not @has(detail.middle)
     _ = @differences.swap_remove(evicted.middle)
     @differences[detail.middle] = detail.difference
     @discarded_weight = @discarded_weight.plus(evicted.weight)

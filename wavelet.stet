@@ -149,7 +149,6 @@ fn Synopsis.join_pair(edit self) {
 
   @blocks.truncate(@blocks.size - 2)
   @blocks.push(join(left, right))
-  prove @blocks == rest + [joined]
   prove energy(@blocks, @kept.seen()) <= energy(@blocks, (old @kept).seen() + [detail])
 }
 
@@ -317,7 +316,6 @@ pub fn Synopsis.squared_error(self) -> Fraction {
   proof error_is_discarded_weight(@blocks, @kept, @values)
   prove every lost in @kept.discarded { lost.weight.units() > 0 } by {
     prove lost.describes(@values) and lost.difference != 0
-    prove lost.difference * lost.difference > 0
   }
 
   @kept.discarded_weight
