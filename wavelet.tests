@@ -139,3 +139,33 @@ test "an overview covers the series evenly" (values: List<Int>, budget: u8, coun
 
   expect covered == values.size and sum == Fraction.of(synopsis.total())
 }
+
+// No test could add this many values, so this builds what `size` zeros would leave. It doesn't fill
+// in `values`, which only proofs read.
+fn synopsis_of_zeros(size: Int, budget: Budget) -> Synopsis {
+  var blocks = List<Block>(), start = 0
+  for level in reverse 0..63 {
+    if size & (1 << level) == 0 { continue }
+    blocks.push(Block { start, level, sum: 0 })
+    start += 1 << level
+  }
+
+  Synopsis { size, blocks, kept: Shortlist.new(budget), values: proof_only([]) }
+}
+
+test "one value can complete a pair at every scale" {
+  level = each(1..=62)
+  var synopsis = synopsis_of_zeros((1 << level) - 1, budget: 62)
+  synopsis.add(Int.min_value())
+  expect synopsis.blocks.map(block => block.level) == [level]
+  expect synopsis.details().size == level
+  expect synopsis.value_at(synopsis.size - 1) == Fraction.of(Int.min_value())
+}
+
+test "the longest series can be completed and asked about" {
+  var synopsis = synopsis_of_zeros(Int.max_value() - 1, budget: 0)
+  synopsis.add(7)
+  expect synopsis.blocks.size == 63 and synopsis.total() == 7
+  expect synopsis.overview(2).map(span => (span.end, span.sum))
+    == [((1 << 62) - 1, Fraction.of(0)), (Int.max_value(), Fraction.of(7))]
+}
