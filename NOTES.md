@@ -12,6 +12,8 @@
 5. The squared error that I'm told is the real one: the sum of (value - estimate)² over my whole series.
 6. My series can be any length, and no answer depends on a value that I didn't add.
 7. The answers agree with each other: a range's sum, or a span of an overview, is the sum of the estimates in it.
+8. Beside my budget, the synopsis holds at most one unfinished sum at each scale.
+9. No series of Ints, and no question about it, makes the synopsis panic, until it's too long to count in an Int.
 
 ## Other rules
 - Of two details that weigh the same, the one whose middle comes earlier is kept.

@@ -45,7 +45,7 @@ Neighboring values are paired into a sum and a difference, then neighboring sums
 Memory grows with the details that are kept, and by at most 63 sums. Adding a value takes O(log budget) time on average, and an estimate takes O(log size). On 100 million noisy values with a budget of 1,000, an add took about 17 ns and an estimate about 250 ns. An add took 65 ns when the swings kept growing, so that new details kept pushing out old ones.
 
 ## What's proved
-These hold for every series, length and budget, of each call that returns.
+These hold for every series, length and budget.
 - `total()`, and `range_sum` over the whole series, are the exact sum of the values.
 - When the squared error is 0, every value and every range sum comes back exactly. A budget of `size - 1` is always enough for that.
 - Whatever was discarded, `value_at` gives just what the inverse Haar transform makes from the blocks' sums and the details that are kept. A range's sum, or a span's, is the sum of those estimates.
@@ -56,8 +56,16 @@ These hold for every series, length and budget, of each call that returns.
 - At most one sum waits at each scale, so there are never more than 63.
 - `value_at` and `range_sum` answer every question that's in range, and no other.
 - An overview has `count` spans, or one for each value if that's fewer. Span `i` of `n` starts at `size * i / n`, rounded down. The spans cover the series with no gap or overlap, and their widths differ by at most 1.
-- Adding any Ints to a Synopsis, or asking it any question, never panics and always ends. The one exception is adding to a series that already has 2^63 - 1 values.
-- A Fraction's `of`, `plus`, `minus`, `to_int` and comparisons are exact, and `round` gives the nearest whole number, with a half going to the even one.
+- Every method of a Synopsis ends, and none panics on any Ints, unless you add to a series that already has 2^63 - 1 values. That doesn't cover running out of memory, which includes keeping more than the 2^32 - 1 details that a Map can hold.
+- A Fraction's `of`, `plus`, `minus`, `to_int` and comparisons are exact, and `round` gives the nearest whole number, with a half going to the even one. For `plus`, `minus` and `round`, that's for the calls that return.
+
+The claims are in wavelet.stet and fraction.stet. rebuilt.stet defines the estimates that they refer to, and loss.stet defines the error.
+
+## What's checked at run time
+- That your own arithmetic on Fractions stays within about ±2^191. Beyond that, `plus`, `minus` and `round` panic, and don't give a wrong answer.
+- That a budget isn't negative, and that an overview has at least one span, where your program's build can't tell.
 
 ## What's only tested
-- Turning a Fraction into text or a float, and so a span's `mean()`.
+- Turning a Fraction into text or a float, and so a span's `mean()`, including that those don't panic. The text and the float are tested over a Fraction's whole range.
+
+Tests also compare the answers with a slow model that holds the whole series, and a script checks the error on ten million values. The times above were measured by hand, and nothing checks them.
