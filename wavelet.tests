@@ -116,6 +116,12 @@ test "a span's mean is right when its sum is too large for an Int" {
   expect means == List.filled(3, F64(extreme))
 }
 
+test "a constant series has its value as its mean, when its sum is too long for a float" {
+  (value, size) = each(((1 << 53) - 1, 5), (1_700_000_000_000_001, 7), (-1_000_000_000_001, 9009))
+  spans = synopsis_of(List.filled(size, value)).overview(1)
+  expect spans.map(span => span.mean()) == [F64(value)]
+}
+
 test "a span's mean keeps its binary places" {
   expect synopsis_of([-9, -7, -3, -6]).overview(3).map(span => span.mean()) == [-6.25, -6.25, -6.25]
 }
