@@ -33,7 +33,7 @@ demo/main.stet is a longer example, which keeps 64 details of a day's 86,400 met
 | `total()` | Their exact sum, as an i128. |
 | `value_at(index)` | Estimates one value, counting from 0. It's none if there's no such index. |
 | `range_sum(start, end)` | Estimates the sum of `start..end`, which leaves out `end`. It's none unless `0 <= start <= end <= size`. |
-| `overview(count)` | Divides the series into `count` nearly equal spans, or one for each value if it's too short. Each has `start`, `end`, `sum` and `mean()`. |
+| `overview(count)` | Divides the series into `count` nearly equal spans, or one for each value if it's too short. Each has `start`, `end`, `sum` and `mean()`, which is the float nearest to the sum divided by the width. |
 | `squared_error()` | The sum of (value - estimate)² over the series. No estimate of a value is off by more than its square root. |
 | `details()` | The details that are kept, heaviest first. Each has `start`, `middle`, `end`, `difference` and `weight`. |
 

@@ -96,6 +96,14 @@ pub fn Fraction.to_float(self) -> F64 {
   units / F64(units_in_one)
 }
 
+// Returns the float that's nearest to the quotient. Dividing `to_float()` would round twice.
+internal fn Fraction.divide_to_float(self, count: Int) -> F64 {
+  require count > 0
+
+  @big_units().divide_to_float(Integer.from_i128(units_in_one * count))
+    else panic("a 256-bit number's share is within a float's range")
+}
+
 // Writes every decimal place, as in -2.375. There are at most 64 of them.
 pub Fraction is Shown {
   fn text(self) -> Text {

@@ -23,7 +23,8 @@ pub type SpanCount = Int where it >= 1
 // One part of an overview, with the estimated sum of the values in start..end.
 pub data Span { start: Int, end: Int, sum: Fraction } where 0 <= start < end
 
-pub fn Span.mean(self) -> F64 { @sum.to_float() / F64(@end - @start) }
+// Returns the float that's nearest to the mean of the span's estimates.
+pub fn Span.mean(self) -> F64 { @sum.divide_to_float(@end - @start) }
 
 spec fn Span.sums_up(self, estimates: [Int]) -> Bool {
   @end <= estimates.size and @sum.units() == estimates[@start..@end].sum()
