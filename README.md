@@ -66,6 +66,6 @@ The claims are in wavelet.stet and fraction.stet. rebuilt.stet defines the estim
 - That a budget isn't negative, and that an overview has at least one span, where your program's build can't tell.
 
 ## What's only tested
-- Turning a Fraction into text or a float, and so a span's `mean()`, including that those don't panic. The text and the float are tested over a Fraction's whole range.
+- Turning a Fraction into text or a float, and a span's `mean()`, including that those don't panic. All three are tested over a Fraction's whole range, and the mean on spans up to the widest.
 
 Tests also compare the answers with a slow model that holds the whole series, and a script checks the error on ten million values. The times above were measured by hand, and nothing checks them.
