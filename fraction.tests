@@ -31,6 +31,17 @@ test "sums and differences carry from one word to the next" {
   expect units_of(a.minus(b)) == units_of(a).sub(units_of(b))
 }
 
+const least = Fraction { high: i128.min_value(), middle: 0, low: 0 }
+const most = Fraction { high: i128.max_value(), middle: u64.max_value(), low: u64.max_value() }
+
+test "a sum that only just fits is answered" {
+  expect least.plus(Fraction.of(1)).plus(Fraction.of(-1)) == least
+}
+
+test "a difference that only just fits is answered" {
+  expect Fraction.of(0).minus(least.plus(product(1, 1))) == most
+}
+
 test "fractions compare by their value" {
   minus_half = product(units_in_one / 2, -1)
   expect Fraction.of(-1) < minus_half < Fraction.of(0) < product(1, 1) < Fraction.of(1)
