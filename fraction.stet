@@ -132,3 +132,14 @@ pub proof fn compares_by_value(a: Fraction, b: Fraction) {
   claim (a < b) == (a.units() < b.units())
   claim (a == b) == (a.units() == b.units())
 }
+
+// Whether a Fraction can hold this many units.
+spec fn fits(units: Int) -> Bool { -(1 << 255) <= units < 1 << 255 }
+
+// The methods' own claims are about calls that return. These say that every call does, unless no
+// Fraction could hold its answer.
+pub proof fn answers_whenever_it_fits(a: Fraction, b: Fraction) {
+  claim if fits(a.units() + b.units()) { a.plus(b) returns _ }
+  claim if fits(a.units() - b.units()) { a.minus(b) returns _ }
+  claim if fits(a.units() + units_in_one / 2) { a.round() returns _ }
+}
