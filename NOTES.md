@@ -14,6 +14,7 @@
 7. The answers agree with each other: a range's sum, or a span of an overview, is the sum of the estimates in it.
 8. Beside my budget, the synopsis holds at most one unfinished sum at each scale.
 9. No series of Ints, and no question about it, makes the synopsis panic, until it's too long to count in an Int.
+10. My own arithmetic on Fractions gives the exact answer whenever a Fraction can hold it, and never a wrong one.
 
 ## Other rules
 - Of two details that weigh the same, the one whose middle comes earlier is kept.

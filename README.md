@@ -57,12 +57,12 @@ These hold for every series, length and budget.
 - `value_at` and `range_sum` answer every question that's in range, and no other.
 - An overview has `count` spans, or one for each value if that's fewer. Span `i` of `n` starts at `size * i / n`, rounded down. The spans cover the series with no gap or overlap, and their widths differ by at most 1.
 - Every method of a Synopsis ends, and none panics on any Ints, unless you add to a series that already has 2^63 - 1 values. That doesn't cover running out of memory, which includes keeping more than the 2^32 - 1 details that a Map can hold.
-- A Fraction's `of`, `plus`, `minus`, `to_int` and comparisons are exact, and `round` gives the nearest whole number, with a half going to the even one. For `plus`, `minus` and `round`, that's for the calls that return.
+- A Fraction's `of`, `plus`, `minus`, `to_int` and comparisons are exact, and `round` gives the nearest whole number, with a half going to the even one. `plus`, `minus` and `round` answer whenever a Fraction can hold the answer, which is from -2^191 to just under 2^191.
 
 The claims are in wavelet.stet and fraction.stet. rebuilt.stet defines the estimates that they refer to, and loss.stet defines the error.
 
 ## What's checked at run time
-- That your own arithmetic on Fractions stays within about ±2^191. Beyond that, `plus`, `minus` and `round` panic, and don't give a wrong answer.
+- That your own arithmetic on Fractions stays within that range of ±2^191. Beyond it, `plus`, `minus` and `round` panic, and don't give a wrong answer.
 - That a budget isn't negative, and that an overview has at least one span, where your program's build can't tell.
 
 ## What's only tested

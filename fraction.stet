@@ -48,7 +48,7 @@ pub fn Fraction.plus(self, other: Fraction) -> Fraction {
   low = i128(@low) + other.low
   middle = i128(@middle) + other.middle + (low >> 64)
   Fraction {
-    high: @high + other.high + (middle >> 64),
+    high: add_with_carry(@high, other.high, middle >> 64),
     middle: u64.wrap(middle),
     low: u64.wrap(low),
   }
@@ -60,10 +60,17 @@ pub fn Fraction.minus(self, other: Fraction) -> Fraction {
   low = i128(@low) - other.low
   middle = i128(@middle) - other.middle + (low >> 64)
   Fraction {
-    high: @high - other.high + (middle >> 64),
+    // Subtracting a word is adding its complement and 1, which a borrow takes back.
+    high: add_with_carry(@high, -1 - other.high, 1 + (middle >> 64)),
     middle: u64.wrap(middle),
     low: u64.wrap(low),
   }
+}
+
+// Adds two words and a carry of 0 or 1. The order is chosen so that no step overflows unless the
+// whole sum does.
+fn add_with_carry(a: i128, b: i128, carry: i128) -> i128 {
+  if a < 0 { a + carry + b } else { a + b + carry }
 }
 
 // Returns the nearest whole number. A half goes to the even one, so that ties don't add a bias.
