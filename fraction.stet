@@ -21,6 +21,7 @@ pub spec fn Fraction.units(self) -> Int { (@high * units_in_one + @middle) * uni
 
 pub fn Fraction.of(whole: i128) -> Fraction {
   claim result.units() == whole * units_in_one
+  claim never panics
 
   Fraction { high: whole >> 64, middle: u64.wrap(whole), low: 0 }
 }
@@ -114,6 +115,8 @@ internal fn Fraction.divide_to_float(self, count: Int) -> F64 {
 // Writes every decimal place, as in -2.375. There are at most 64 of them.
 pub Fraction is Shown {
   fn text(self) -> Text {
+    claim never panics except ["deep recursion"]
+
     sign = if @high < 0 { "-" } else { "" }
     magnitude = @big_units().abs()
     var text = "{sign}{magnitude.shr(64)}", places = if @high < 0 { 0 -% @low } else { @low }

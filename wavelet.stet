@@ -74,6 +74,7 @@ pub fn Synopsis.new(budget: Budget) -> Synopsis {
   claim result.values == [] and result.kept.budget == budget
   claim one_per_level(result.blocks)
   claim never panics
+  claim terminates
 
   Synopsis { size: 0, blocks: [], kept: Shortlist.new(budget), values: proof_only([]) }
 }
