@@ -121,7 +121,7 @@ pub fn join(left: Block, right: Block) -> Block {
 }
 
 // Returns what `join` forgets about two neighbors.
-pub fn contrast(left: Block, right: Block) -> Detail {
+internal fn contrast(left: Block, right: Block) -> Detail {
   proved require left.level == right.level and right.start == left.start + (1 << left.level)
   proved require left.level < 62 and right.start + (1 << right.level) <= Int.max_value()
   proved require left.is_possible() and right.is_possible()
@@ -165,7 +165,7 @@ pub spec fn can_be_shared(amount: Int, level: Level) -> Bool {
 
 // Shares a block's sum or difference among its values, and returns one share in a Fraction's units.
 // A share is within an Int's range, so its units fit in an i128.
-pub fn per_value(amount: i128, level: Level) -> i128 {
+internal fn per_value(amount: i128, level: Level) -> i128 {
   proved require can_be_shared(amount, level)
 
   claim result * (1 << level) == amount * units_in_one

@@ -9,7 +9,7 @@ import ./recorded { is_recorded }
 import ./shortlist { Shortlist }
 
 // Estimates the sum of the values before a position. Only the proof looks at `values`.
-pub fn sum_before(
+internal fn sum_before(
   blocks: [Block],
   kept: Shortlist,
   position: Int,

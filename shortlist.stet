@@ -73,7 +73,7 @@ pub fn Shortlist.new(budget: Budget) -> Shortlist {
 }
 
 // Adds a detail, and discards the lightest if there are then too many.
-pub fn Shortlist.offer(edit self, detail: Detail) {
+internal fn Shortlist.offer(edit self, detail: Detail) {
   proved require every other in @seen() { other.middle != detail.middle }
   proved require detail.weight.units() >= 0
   proved require (@seen() + [detail]).sum(other => other.weight.units()) <= 1 << 253

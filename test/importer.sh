@@ -1,0 +1,21 @@
+#!/bin/sh
+# Adds the package to a new program, as a user would, and tries the README's example there.
+set -eu
+
+package=$PWD
+program=$(mktemp -d)
+trap 'rm -rf "$program"' EXIT
+cd "$program"
+
+stet new . tool empty
+stet add "$package" local/wavelet
+awk '/^```$/ { inside = 0 } inside { print } /^```stet$/ { inside = 1 }' "$package/README.md" \
+  > src/main.stet
+
+stet run src/main.stet > printed
+printf '45\n2\n8\n17\n0..2: 8.0\n2..5: 9.7\n' | diff - printed
+
+# Every importer would have to prove a `pub` function's `proved require` again, without proofs/found.
+# So such a function has to be `internal`, and then the report doesn't name it.
+stet prove > report 2>&1 || { cat report; exit 1; }
+if grep local/wavelet report; then exit 1; fi
