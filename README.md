@@ -56,7 +56,7 @@ These hold for every series, length and budget.
 - At most one sum waits at each scale, so there are never more than 63.
 - `value_at` and `range_sum` answer every question that's in range, and no other.
 - An overview has `count` spans, or one for each value if that's fewer. Span `i` of `n` starts at `size * i / n`, rounded down. The spans cover the series with no gap or overlap, and their widths differ by at most 1.
-- Every method of a Synopsis ends, and none panics on any Ints, unless you add to a series that already has 2^63 - 1 values. That doesn't cover running out of memory, which includes keeping more than the 2^32 - 1 details that a Map can hold.
+- Given a budget of at least 0 and a `count` of at least 1, every method of a Synopsis ends, and none panics on any values or indexes, unless you add to a series that already has 2^63 - 1 values. That doesn't cover running out of memory, which includes keeping more than the 2^32 - 1 details that a Map can hold.
 - A Fraction's `of`, `plus`, `minus`, `to_int` and comparisons are exact, and `round` gives the nearest whole number, with a half going to the even one. `plus`, `minus` and `round` answer whenever a Fraction can hold the answer, which is from -2^191 to just under 2^191.
 - `Fraction.of` and `to_int` never panic, and nor does writing a Fraction as text, short of running out of stack.
 
@@ -64,9 +64,9 @@ The claims are in wavelet.stet and fraction.stet. rebuilt.stet defines the estim
 
 ## What's checked at run time
 - That your own arithmetic on Fractions stays within that range of ±2^191. Beyond it, `plus`, `minus` and `round` panic, and don't give a wrong answer.
-- That a budget isn't negative, and that an overview has at least one span, where your program's build can't tell.
+- That a budget isn't negative, and that an overview has at least one span, where your program's build can't tell. Either mistake panics. So for one span to each value, write `overview(max(synopsis.size, 1))`, in case the series is empty.
 
 ## What's only tested
 - What a Fraction's text says, and its `to_float()` and a span's `mean()`, including that those two don't panic. All three are tested over a Fraction's whole range, and the mean on spans up to the widest.
 
-Tests also compare the answers with a slow model that holds the whole series, and a script checks the error on ten million values. The times above were measured by hand, and nothing checks them.
+Tests also compare the answers with a slow model that holds the whole series. One script checks the error on ten million values, and another builds the example above as an importer would. The times above were measured by hand, and nothing checks them.
