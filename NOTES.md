@@ -1,25 +1,35 @@
 # Notes
 
 ## Open questions
-- **Should a series take fractional values?** SPEC.md only promises exactness for whole numbers, and doesn't say whether others are allowed. For now a value is any Int, and a caller scales a fractional reading first (21.5 degrees as 215 tenths).
-- **Do the unfinished sums count against the budget?** For now they don't: the budget counts differences alone. There's at most one such sum at each scale, and the total couldn't be exact without them.
-- **Should `overview(0)` give no spans?** For now it panics, even on an empty series, so `overview(synopsis.size)` panics until a value has been added. It could return an empty list instead, but a count of 0 that was a mistake would then hide the whole series without a word.
+- **Is "a sum or difference that no values could have" judged of each number by itself?** For now it is: each has to be within what that many Ints can reach. Numbers that only contradict each other, such as a pair with a sum of 3 and a difference of 2, count as other false contents, and may be accepted.
 
 ## Rules that must always hold
 1. The overall sum is exactly the sum of what I added, whatever my budget is.
 2. If my budget is large enough, I get every value back exactly.
 3. No difference that was discarded outweighs one that was kept, once each is squared and divided by the number of values that it spans.
-4. The synopsis never keeps more differences than my budget, and discards none while it has room.
+4. The synopsis never keeps more differences than my budget, and discards none while it has room. Unfinished sums don't count against the budget.
 5. The squared error that I'm told is the real one: the sum of (value - estimate)² over my whole series.
 6. My series can be any length, and no answer depends on a value that I didn't add.
 7. The answers agree with each other: a range's sum, or a span of an overview, is the sum of the estimates in it.
 8. Beside my budget, the synopsis holds at most one unfinished sum at each scale.
 9. No series of Ints makes the synopsis panic, until it's too long to count in an Int. Nor does any question about it, apart from an overview of fewer than one span.
 10. My own arithmetic on Fractions gives the exact answer whenever a Fraction can hold it, and never a wrong one.
+11. Saving and restoring, at any point and however often, changes no answer that I get then or later.
+12. Every synopsis can be saved, and its save is never refused. That includes one that was restored from false contents, and added to since.
+13. No bytes make the package crash or hang, in restoring or in any later question, add or save, beyond the limits in rule 9. Restoring takes memory in proportion to the bytes given.
+14. A save that's cut short, has bytes after its end or has one byte changed is never accepted.
+15. The same budget and values always give the same bytes, on any machine, however they were added and whatever saves and restores came between.
+16. A save takes at most 1,300 bytes, plus 32 for each detail that's kept. For up to ten million values from 0 to 10,000, it takes at most 300, plus 10 for each.
+17. The time that saving and restoring take depends on the details kept, and not on the series' length.
+18. Every later release opens today's saves.
 
 ## Other rules
+- Values are whole numbers: any Int.
 - Of two details that weigh the same, the one whose middle comes earlier is kept.
 - Estimates aren't clamped. With a small budget, one can lie outside the range of the values, or even of an Int.
 - In an overview of `count` spans, span `i` starts at `size * i / count`, rounded down. An empty series has no spans.
 - `Fraction.round` takes a half to the even number. `Fraction.to_int` is none unless the number is whole and fits in an Int.
 - A negative budget, or an overview of fewer than one span, is the caller's mistake: it's refused when the program is built, or else it panics.
+- Bytes that don't begin with the whole mark, even empty ones, are refused as not a saved synopsis. An unknown version is refused as that, whatever follows it.
+- A save whose check is in order is still refused as damaged if it holds more details than the budget, a negative error, an error above 0 while the budget has room, a detail that's repeated, is 0 or has no place in a series of that size, or a sum or difference that no values could have.
+- So is one whose details are out of order, or whose error, details and sums together weigh more than any series of that size could.
