@@ -31,6 +31,7 @@ demo/main.stet is a longer example, which keeps 64 details of a day's 86,400 met
 | `add(value)`, `add_all(values)` | Adds any Ints to the end. You can ask questions between adds. |
 | `size` | How many values have been added. |
 | `total()` | Their exact sum, as an i128. |
+| `budget()` | The budget that the synopsis was started with. |
 | `value_at(index)` | Estimates one value, counting from 0. It's none if there's no such index. |
 | `range_sum(start, end)` | Estimates the sum of `start..end`, which leaves out `end`. It's none unless `0 <= start <= end <= size`. |
 | `overview(count)` | Divides the series into `count` nearly equal spans, or one for each value if it's too short. Each has `start`, `end`, `sum` and `mean()`, which is the float nearest to the sum divided by the width. |

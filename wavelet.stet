@@ -79,6 +79,15 @@ pub fn Synopsis.new(budget: Budget) -> Synopsis {
   Synopsis { size: 0, blocks: [], kept: Shortlist.new(budget), values: proof_only([]) }
 }
 
+// Returns the most details that the synopsis will keep.
+pub fn Synopsis.budget(self) -> Budget {
+  claim result == @kept.budget
+  claim never panics
+  claim terminates
+
+  @kept.budget
+}
+
 // Adds a value to the end of the series.
 pub fn Synopsis.add(edit self, value: Int) {
   claim @values == old @values + [value] and @kept.budget == old @kept.budget

@@ -10,6 +10,10 @@ test "the total is exact" (values: List<Int>, budget: Budget) {
   expect synopsis.total() == values.sum(value => i128(value))
 }
 
+test "the budget is the one that was asked for" (values: List<Int>, budget: Budget) {
+  expect synopsis_of(values, budget).budget() == budget
+}
+
 test "the total may be too large for an Int" {
   extreme = each(Int.min_value(), Int.max_value())
   expect synopsis_of(List.filled(1000, extreme)).total() == i128(extreme) * 1000
