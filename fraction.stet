@@ -26,6 +26,9 @@ pub fn Fraction.of(whole: i128) -> Fraction {
   Fraction { high: whole >> 64, middle: u64.wrap(whole), low: 0 }
 }
 
+// Splits the units into words, from the highest to the lowest.
+internal fn Fraction.words(self) -> (i128, u64, u64) { (@high, @middle, @low) }
+
 // Multiplies a number that's given in units by a whole number.
 internal fn product(units: i128, factor: i128) -> Fraction {
   claim result.units() == units * factor

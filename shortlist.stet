@@ -131,6 +131,12 @@ pub fn Shortlist.heaviest_first(self) -> List<Detail> {
   details
 }
 
+pub fn Shortlist.earliest_first(self) -> List<Detail> {
+  var details = copy @details.unordered()
+  details.sort_by_int(detail => detail.middle)
+  details
+}
+
 // A tie is settled by position, so that what's kept doesn't depend on the heap's layout.
 fn ranks_below(a: Detail, b: Detail) -> Bool {
   a.weight < b.weight or (a.weight == b.weight and a.middle > b.middle)

@@ -6,13 +6,16 @@ import ./block {
   Block, contrast, covers, first_blocks_sum, is_possible_sum, join, joining_keeps_cover,
   one_per_level, only_last_may_pair, reach, sum_is_possible, weight_within,
 }
+import ./contents
 import ./energy { a_value_adds_little, energy, most_per_value, pairing_adds_nothing }
+import ./envelope
 import ./estimate
 import ./fraction { units_in_one }
 import ./loss { error_is_discarded_weight, no_miss_exceeds_the_sum, square, squared_misses }
 import ./rebuilt { lossless_blocks_are_exact, rebuild, sum_in_units, whole_blocks_are_exact }
 import ./recorded { is_recorded, offer_adds_its_weight, survives_a_new_value, survives_an_offer }
 import ./shortlist { Shortlist }
+import ./varints
 
 pub type Budget = shortlist.Budget
 pub type Detail = block.Detail
@@ -330,4 +333,10 @@ pub fn Synopsis.squared_error(self) -> Fraction {
   }
 
   @kept.discarded_weight
+}
+
+// Returns the bytes to store, in the format that FORMAT.md describes. They depend only on the
+// budget and the values.
+pub fn Synopsis.save(self) -> List<u8> {
+  envelope.seal(varints.encode(contents.write(@size, @blocks, @kept)))
 }
