@@ -26,6 +26,17 @@ To estimate a value, start from its block's sum divided by the block's width. Fo
 
 A detail's *weight* is `difference² / (2 × half)`. The details that are kept are the heaviest ones that aren't 0, with a tie going to the smaller `middle`. The squared error is the total weight of the rest.
 
+## What a reader refuses
+- Bytes that don't begin with the mark are *not a saved synopsis*.
+- Any other version is *unknown*, whatever follows it.
+- The save is *damaged* if its length or its CRC is wrong, or its contents aren't the numbers above. It's also damaged if:
+  - there are more details than the budget
+  - the error is negative, or is above 0 while there are fewer details than the budget
+  - a sum is outside what its block could have, which is from -2^63 to 2^63 - 1 for each value
+  - a `middle` isn't above 0 and above the one before it, or `middle + half` is above the size
+  - a difference is 0, or is further from 0 than `half` × (2^64 - 1)
+  - the error, the details' weights and each block's `sum² / width` add up to more than `size` × 2^126. In a true save they add up to the sum of the values' squares.
+
 ## An example
 With a budget of 2, the values 9, 7, 3, 6, 20 are saved as these 28 bytes.
 

@@ -134,8 +134,13 @@ internal fn contrast(left: Block, right: Block) -> Detail {
   claim never panics
 
   difference = left.sum - right.sum
-  weight = product(per_value(difference, left.level + 1), difference)
+  weight = weigh(difference, left.level + 1)
   Detail { start: left.start, middle: right.start, end: right.end(), difference, weight }
+}
+
+// Squares the sum or the difference of 2^level values, and divides by their number.
+internal fn weigh(amount: i128, level: Level) -> Fraction {
+  product(per_value(amount, level), amount)
 }
 
 // An amount divided by 2^level, in a Fraction's units.

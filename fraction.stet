@@ -29,6 +29,10 @@ pub fn Fraction.of(whole: i128) -> Fraction {
 // Splits the units into words, from the highest to the lowest.
 internal fn Fraction.words(self) -> (i128, u64, u64) { (@high, @middle, @low) }
 
+internal fn Fraction.of_words(high: i128, middle: u64, low: u64) -> Fraction {
+  Fraction { high, middle, low }
+}
+
 // Multiplies a number that's given in units by a whole number.
 internal fn product(units: i128, factor: i128) -> Fraction {
   claim result.units() == units * factor

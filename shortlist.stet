@@ -72,6 +72,23 @@ pub fn Shortlist.new(budget: Budget) -> Shortlist {
   }
 }
 
+// Carries on from a shortlist that had kept these details, and discarded this much weight.
+internal fn Shortlist.resume(
+  budget: Budget,
+  take details: List<Detail>,
+  discarded_weight: Fraction,
+) -> Shortlist {
+  var differences = Map<Int, i128>()
+  for detail in details { differences[detail.middle] = detail.difference }
+  Shortlist {
+    budget,
+    details: Heap.of(details, ranks_below),
+    differences,
+    discarded_weight,
+    discarded: proof_only([]),
+  }
+}
+
 // Adds a detail, and discards the lightest if there are then too many.
 internal fn Shortlist.offer(edit self, detail: Detail) {
   proved require every other in @seen() { other.middle != detail.middle }

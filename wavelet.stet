@@ -20,6 +20,7 @@ import ./varints
 pub type Budget = shortlist.Budget
 pub type Detail = block.Detail
 pub type Fraction = fraction.Fraction
+pub type Refusal = envelope.Refusal
 
 pub type SpanCount = Int where it >= 1
 
@@ -339,4 +340,11 @@ pub fn Synopsis.squared_error(self) -> Fraction {
 // budget and the values.
 pub fn Synopsis.save(self) -> List<u8> {
   envelope.seal(varints.encode(contents.write(@size, @blocks, @kept)))
+}
+
+// Returns a synopsis that answers, and carries on, just as the one that was saved would have.
+pub fn Synopsis.restore(bytes: [u8]) -> Synopsis fails Refusal {
+  numbers = varints.decode(envelope.open(bytes)) else fail :damaged
+  saved = contents.read(numbers) else fail :damaged
+  Synopsis { size: saved.size, blocks: saved.blocks, kept: saved.kept, values: proof_only([]) }
 }

@@ -2,15 +2,7 @@
 
 import codec
 import wavelet { Budget, Synopsis }
-
-const high = Int.max_value()
-const low = Int.min_value()
-
-fn synopsis_of(values: [Int], budget: Budget) -> Synopsis {
-  var synopsis = Synopsis.new(budget)
-  synopsis.add_all(values)
-  synopsis
-}
+import ./helpers { answers, high, low, synopsis_of }
 
 data Sample { budget: Budget, values: List<Int>, hex: Text }
 
@@ -37,6 +29,12 @@ const version_1_samples: List<Sample> = [
 test "a save has the bytes that the format gives" {
   sample = each(version_1_samples)
   expect codec.hex(synopsis_of(sample.values, sample.budget).save()) == sample.hex
+}
+
+test "a version 1 save still opens" {
+  sample = each(version_1_samples)
+  restored = Synopsis.restore(codec.from_hex(sample.hex) else panic("it's hex"))
+  expect answers(restored) == answers(synopsis_of(sample.values, sample.budget))
 }
 
 test "a save takes at most 1,300 bytes, and 32 for each detail" (
