@@ -1,5 +1,6 @@
 // What the tests of saving and restoring share.
 
+import crc
 import wavelet { Budget, Detail, Fraction, Span, Synopsis }
 
 pub const high = Int.max_value()
@@ -32,4 +33,26 @@ pub fn answers(synopsis: Synopsis) -> Answers {
     details: synopsis.details(),
     spans: synopsis.overview(100),
   }
+}
+
+// Writes any numbers as FORMAT.md says, as another program would. It uses none of the package's
+// code.
+pub fn written(numbers: [i128], version: u8 = 1) -> List<u8> {
+  var contents = List<u8>()
+  for number in numbers {
+    var rest = number
+    while rest >> 6 != 0 and rest >> 6 != -1 {
+      contents.push(u8.wrap(rest) | 0x80)
+      rest >>= 7
+    }
+
+    contents.push(u8.wrap(rest) & 0x7f)
+  }
+
+  sealed(contents, version)
+}
+
+pub fn sealed(contents: [u8], version: u8 = 1) -> List<u8> {
+  bytes = concat(["WSYN", [version], u64(contents.size).be_bytes(), contents])
+  concat([bytes, crc.crc32(0, bytes).be_bytes()])
 }
