@@ -2,7 +2,7 @@
 
 import math
 import random
-import wavelet { Fraction, Synopsis }
+import wavelet { Budget, Fraction, Synopsis }
 
 const size = 10_000_019
 
@@ -49,7 +49,31 @@ fn check_noise() {
   check(error.value() == synopsis.squared_error().to_float(), "the error of the noise")
 }
 
+// Readings from 0 to 10,000 have a tighter limit on their save. Long runs at the two ends of that
+// range give the largest differences, and the noise gives a detail to nearly every place.
+fn check_save(count: Int, budget: Budget) {
+  var synopsis = Synopsis.new(budget), rng = random.new(7)
+  for index in 0..count {
+    noise = rng.below(100)
+    synopsis.add(if index / (1 << 18) % 3 == 0 { noise } else { 10_000 - noise })
+  }
+
+  saved = synopsis.save()
+  details = synopsis.details()
+  check(saved.size <= 300 + 10 * details.size, "the size of a save with a budget of {budget}")
+
+  restored = Synopsis.restore(saved)
+  check(restored.details() == details, "the restored details")
+  check(restored.squared_error() == synopsis.squared_error(), "the restored error")
+  check(restored.overview(1000) == synopsis.overview(1000), "the restored overview")
+}
+
 fn main() {
   check_steps()
   check_noise()
+
+  // The first count has the most blocks of any up to ten million.
+  for count in [(1 << 23) - 1, 10_000_000] {
+    for budget in [0, 30, 1_000_000] { check_save(count, budget) }
+  }
 }

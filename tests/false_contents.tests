@@ -1,0 +1,73 @@
+// Restores contents that no test could build by adding values, some of them false, and checks that
+// the synopsis goes on working.
+
+import random
+import wavelet { Fraction, Synopsis }
+import ./helpers { answers, high, low, restored, sealed, written }
+
+fn expect_to_carry_on(take synopsis: Synopsis, values: [Int]) {
+  var unbroken = copy synopsis, total = synopsis.total()
+  for value in values {
+    if synopsis.size == high { break }
+    synopsis.add(value)
+    unbroken.add(value)
+    total += value
+    synopsis = restored(synopsis)
+    expect synopsis.save() == unbroken.save()
+  }
+
+  synopsis = restored(synopsis)
+  expect answers(synopsis) == answers(unbroken)
+  expect synopsis.range_sum(0, synopsis.size) == Fraction.of(total)
+  expect synopsis.save().size <= 1300 + 32 * synopsis.details().size
+}
+
+fn widths(size: Int) -> List<i128> {
+  List.filled_by(63, level => i128(size & (1 << level))).filter(width => width != 0).reversed()
+}
+
+test "any contents are refused, or else go on working" (contents: List<u8>, values: List<Int>) {
+  synopsis = Synopsis.restore(sealed(contents)) catch :damaged { return }
+  expect_to_carry_on(synopsis, values)
+}
+
+// Each number could be true by itself, but they were chosen without regard to one another.
+fn false_numbers(edit rng: random.Rng) -> List<i128> {
+  size = max((high >> rng.below(62)) - rng.below(4), 0)
+  var details = List<i128>()
+  for level in 0..62 {
+    half = 1 << level
+    if 2 * half > size or rng.below(4) != 0 { continue }
+    details.extend([half, i128(half) * [1, -1, high, low][rng.below(4)]])
+  }
+
+  var numbers: List<i128> = [details.size / 2, size, size >> rng.below(63), rng.below(high), 1]
+  for width in widths(size) {
+    numbers.push(width * [0, 1, high / 2, low / 2][rng.below(4)])
+  }
+
+  numbers + details
+}
+
+test "false contents go on working" (seed: u64, values: List<Int>) {
+  var rng = random.new(seed)
+  synopsis = Synopsis.restore(written(false_numbers(edit rng))) catch :damaged { return }
+  expect_to_carry_on(synopsis, [low, high, low, low] + values)
+}
+
+test "the largest error that's accepted leaves room for the heaviest values" {
+  size = each(1, 7, (1 << 62) - 1, high - 3)
+  numbers: List<i128> = [0, size, i128(size) << 62, 0, 0]
+  synopsis = Synopsis.restore(written(numbers + widths(size).map(_ => i128(0))))
+  expect_to_carry_on(synopsis, [low, high, low, low])
+}
+
+test "the longest series, with every sum as long as it gets, saves in 1,300 bytes" {
+  value = each(low, high)
+  numbers: List<i128> = [high, high, 0, 0, 0]
+  saved = written(numbers + widths(high).map(width => width * value))
+  synopsis = Synopsis.restore(saved)
+  expect synopsis.total() == i128(high) * value
+    and synopsis.value_at(high - 1) == Fraction.of(value)
+  expect synopsis.save() == saved and saved.size <= 1300
+}
