@@ -1,5 +1,6 @@
 // The Haar transform's one step, which pairs two neighboring blocks of values.
 
+import ./aligned { level_at }
 import ./fraction { Fraction, product, units_in_one }
 
 // A series is counted in an Int, so its largest block has 2^62 values.
@@ -29,6 +30,41 @@ pub spec fn Detail.describes(self, values: [Int]) -> Bool {
     and @weight.units() * (@end - @start) == @difference * @difference * units_in_one
 }
 
+// Whether a series of `size` Ints could have this detail.
+pub spec fn Detail.is_possible(self, size: Int) -> Bool {
+  level = level_at(@middle)
+  half = 1 << (level - 1)
+  0 <= @start
+    and @start + half == @middle
+    and @middle + half == @end
+    and @end <= size
+    and -half * u64.max_value() <= @difference <= half * u64.max_value()
+    and @weight.units() == weight_of(@difference, level)
+}
+
+// Whether each detail's middle is beyond those of all that come before it.
+pub spec fn is_in_order(details: [Detail]) -> Bool {
+  every j in 0..details.size {
+    every i in 0..j { details[i].middle < details[j].middle }
+  }
+}
+
+// Whether this is the detail that's left over when two blocks are joined.
+internal spec fn Detail.contrasts(self, left: Block, right: Block) -> Bool {
+  @start == left.start
+    and @middle == right.start
+    and @end == right.start + (1 << right.level)
+    and @difference == left.sum - right.sum
+    and @weight.units() == weight_of(@difference, left.level + 1)
+}
+
+pub spec fn is_join(joined: Block, left: Block, right: Block) -> Bool {
+  left.level == right.level
+    and joined.level == left.level + 1
+    and joined.start == left.start
+    and joined.sum == left.sum + right.sum
+}
+
 // Whether the block lies within a series, and has the sum of its values there.
 pub spec fn Block.summarizes(self, values: [Int]) -> Bool {
   end = @start + (1 << @level)
@@ -42,21 +78,18 @@ pub spec fn is_possible_sum(sum: Int, count: Int) -> Bool {
 
 pub spec fn Block.is_possible(self) -> Bool { is_possible_sum(@sum, 1 << @level) }
 
-pub proof fn sum_is_possible(values: [Int], start: Int, end: Int) {
-  require 0 <= start <= end <= values.size
-  require every value in values { Int.min_value() <= value <= Int.max_value() }
-
-  claim is_possible_sum(values[start..end].sum(), end - start)
+// Whether the blocks run from 0 to `end`, in order, with no gap or overlap.
+pub spec fn lines_up(blocks: [Block], end: Int) -> Bool {
+  (every j in 0..=blocks.size {
+    every i in 0..j { reach(blocks, i + 1) <= reach(blocks, j) }
+  })
+    and (every i in 0..blocks.size { 0 <= blocks[i].start == reach(blocks, i) })
+    and end == reach(blocks, blocks.size)
 }
 
 // Whether the blocks summarize the values before `end`, in order, with no gap or overlap.
 pub spec fn covers(blocks: [Block], values: [Int], end: Int) -> Bool {
-  (every block in blocks { block.summarizes(values) })
-    and (every j in 0..=blocks.size {
-      every i in 0..j { reach(blocks, i + 1) <= reach(blocks, j) }
-    })
-    and (every i in 0..blocks.size { blocks[i].start == reach(blocks, i) })
-    and end == reach(blocks, blocks.size)
+  (every block in blocks { block.summarizes(values) }) and lines_up(blocks, end)
 }
 
 // Where the first `count` blocks end.
@@ -68,21 +101,19 @@ pub spec fn reach(blocks: [Block], count: Int) -> Int {
   }
 }
 
-pub proof fn joining_keeps_cover(
-  rest: [Block],
-  left: Block,
-  right: Block,
-  joined: Block,
-  values: [Int],
-) {
-  require covers(rest + [left, right], values, values.size), left.level == right.level
-  require joined.start == left.start,
-    joined.level == left.level + 1,
-    joined.sum == left.sum + right.sum
+pub proof fn joining_keeps_line(rest: [Block], left: Block, right: Block, joined: Block, end: Int) {
+  require lines_up(rest + [left, right], end), is_join(joined, left, right)
+  claim lines_up(rest + [joined], end)
+}
 
-  claim covers(rest + [joined], values, values.size)
+pub proof fn first_blocks_are_possible(blocks: [Block], end: Int, count: Int) {
+  require lines_up(blocks, end), 0 <= count <= blocks.size
+  require every block in blocks { block.is_possible() }
 
-  prove joined.summarizes(values)
+  claim 0 <= reach(blocks, count) <= end
+  claim is_possible_sum(blocks[..count].sum(block => block.sum), reach(blocks, count))
+
+  if count > 0 { first_blocks_are_possible(blocks, end, count - 1) }
 }
 
 pub proof fn first_blocks_sum(blocks: [Block], values: [Int], count: Int) {
@@ -130,7 +161,7 @@ internal fn contrast(left: Block, right: Block) -> Detail {
     if left.summarizes(values) and right.summarizes(values) { result.describes(values) }
   }
 
-  claim result.weight.units() == weight_of(left.sum - right.sum, left.level + 1)
+  claim result.contrasts(left, right)
   claim never panics
 
   difference = left.sum - right.sum
@@ -140,6 +171,11 @@ internal fn contrast(left: Block, right: Block) -> Detail {
 
 // Squares the sum or the difference of 2^level values, and divides by their number.
 internal fn weigh(amount: i128, level: Level) -> Fraction {
+  proved require can_be_shared(amount, level)
+
+  claim result.units() == weight_of(amount, level)
+  claim never panics
+
   product(per_value(amount, level), amount)
 }
 

@@ -1,52 +1,47 @@
 // Works out sums from what a synopsis has kept.
 
-import ./block { Block, covers, per_value, reach, share_of, sum_is_possible }
+import ./aligned { is_aligned, middle_tells_its_level }
+import ./block { Block, can_be_shared, first_blocks_are_possible, per_value, reach, share_of }
 import ./fraction { Fraction, product, units_in_one }
 import ./rebuilt {
   excess, rebuild, rebuild_block, starts_with_first_blocks, sum_of_prefix, whole_blocks_are_exact,
 }
-import ./recorded { is_recorded }
 import ./shortlist { Shortlist }
+import ./sound { is_sound, kept_difference_fits }
 
-// Estimates the sum of the values before a position. Only the proof looks at `values`.
-internal fn sum_before(
-  blocks: [Block],
-  kept: Shortlist,
-  position: Int,
-  values: ProofOnly<List<Int>>,
-) -> Fraction {
-  proved require covers(blocks, values, values.size) and 0 <= position <= values.size
-  proved require values.size <= Int.max_value()
-  proved require every block in blocks { is_recorded(values, kept, block.start, block.level) }
+// Estimates the sum of the values before a position.
+internal fn sum_before(blocks: [Block], kept: Shortlist, position: Int) -> Fraction {
+  spec size = reach(blocks, blocks.size)
+  proved require is_sound(blocks, kept, size) and 0 <= position <= size
 
   spec estimates = rebuild(blocks, kept)
-  claim estimates.size == values.size and result.units() == estimates[..position].sum()
+  claim estimates.size == size and result.units() == estimates[..position].sum()
   claim is_within(result.units(), 1 << 200)
   claim never panics
 
-  proof whole_blocks_are_exact(blocks, kept, values, blocks.size)
+  proof whole_blocks_are_exact(blocks, kept, size, blocks.size)
   var sum = Fraction.of(0)
   for index, block in blocks {
     invariant 0 <= reach(blocks, index) <= position
-    invariant sum.units() == values[..reach(blocks, index)].sum() * units_in_one
+    invariant sum.units() == blocks[..index].sum(done => done.sum) * units_in_one
 
-    prove block.summarizes(values)
-    proof sum_is_possible(values, 0, reach(blocks, index))
+    proof first_blocks_are_possible(blocks, size, index)
+    proof first_blocks_are_possible(blocks, size, index + 1)
     prove is_within(sum.units(), 1 << 190)
     if position < block.end() {
       spec (before, inside) = (rebuild(blocks[..index], kept), rebuild_block(block, kept))
-      proof whole_blocks_are_exact(blocks, kept, values, index)
+      proof whole_blocks_are_exact(blocks, kept, size, index)
       proof starts_with_first_blocks(blocks, kept, index + 1)
       prove blocks[..index + 1][..index] == blocks[..index]
       prove rebuild(blocks[..index + 1], kept) == before + inside
       prove estimates[..position] == before + inside[..position - block.start]
-      return sum.plus(sum_inside(block, kept, position, values))
+      return sum.plus(sum_inside(block, kept, position))
     }
 
     sum = sum.plus(Fraction.of(block.sum))
   }
 
-  proof sum_is_possible(values, 0, values.size)
+  proof first_blocks_are_possible(blocks, size, blocks.size)
   sum
 }
 
@@ -55,23 +50,16 @@ internal fn sum_before(
 // Each value starts as the block's mean. A detail then raises its first half by as much as it
 // lowers its second, so it only changes this sum if the position cuts through it. One detail at
 // each level can be cut.
-fn sum_inside(
-  block: Block,
-  kept: Shortlist,
-  position: Int,
-  values: ProofOnly<List<Int>>,
-) -> Fraction {
-  proved require block.summarizes(values)
-    and block.start <= position < block.start + (1 << block.level)
-  proved require is_recorded(values, kept, block.start, block.level)
-  proved require values.size <= Int.max_value()
+fn sum_inside(block: Block, kept: Shortlist, position: Int) -> Fraction {
+  proved require block.is_possible() and is_aligned(block.start, block.level)
+  proved require 0 <= block.start <= position < block.start + (1 << block.level) <= Int.max_value()
+  proved require every detail in kept.seen() { detail.is_possible(Int.max_value()) }
 
   spec wanted = rebuild_block(block, kept)[..position - block.start].sum()
   claim result.units() == wanted
   claim is_within(result.units(), 63 * (1 << 189))
   claim never panics
 
-  proof sum_is_possible(values, block.start, block.start + (1 << block.level))
   proof sum_of_prefix(
     kept,
     block.start,
@@ -84,9 +72,9 @@ fn sum_inside(
   var start = block.start, level = block.level
   while level > 0 {
     invariant 0 <= level <= 62
-      and block.start <= start <= position < start + (1 << level) <= values.size
+      and block.start <= start <= position < start + (1 << level) <= Int.max_value()
     invariant sum.units() + excess(kept, start, level, position - start) == wanted
-    invariant is_recorded(values, kept, start, level)
+    invariant is_aligned(start, level)
     invariant is_within(sum.units(), (63 - level) * (1 << 189))
 
     decreases level
@@ -94,8 +82,9 @@ fn sum_inside(
     half = 1 << (level - 1)
     middle = start + half
     prove 1 << level == 2 * half
-    proof sum_is_possible(values, start, middle)
-    proof sum_is_possible(values, middle, middle + half)
+    proof middle_tells_its_level(start, level)
+    proof kept_difference_fits(kept, Int.max_value(), middle)
+    prove can_be_shared(kept.difference_or_zero(middle), level)
     share = per_value(kept.difference_at(middle) else 0, level)
     prove share == share_of(kept.difference_or_zero(middle), level)
 

@@ -13,8 +13,6 @@ test "a kept detail counts at every scale, even after another was discarded" {
   kept.offer(contrast(left, right))
   expect kept.discarded_weight > Fraction.of(0)
 
-  // The series itself is only passed for the proof's sake, and is never read.
-  unread: ProofOnly<List<Int>> = proof_only([])
-  sums = [1, half, half + 1].map(end => sum_before([join(left, right)], kept, end, unread))
+  sums = [1, half, half + 1].map(end => sum_before([join(left, right)], kept, end))
   expect sums == [high, high * half, high * half + low].map(sum => Fraction.of(sum))
 }

@@ -21,7 +21,7 @@ pub spec fn square(n: Int) -> Int {
 }
 
 pub proof fn error_is_discarded_weight(blocks: [Block], kept: Shortlist, values: [Int]) {
-  require covers(blocks, values, values.size)
+  require covers(blocks, values, values.size), kept.inherited_weight.units() == 0
   require every block in blocks { is_recorded(values, kept, block.start, block.level) }
   require every lost in kept.discarded { 0 <= lost.middle < values.size }
   require every block in blocks {
@@ -50,7 +50,7 @@ proof fn error_of_blocks(blocks: [Block], kept: Shortlist, values: [Int], count:
     (before, inside) = (rebuild(blocks[..count - 1], kept), rebuild_block(last, kept))
     prove last.summarizes(values) and last.start == reach(blocks, count - 1)
     error_of_blocks(blocks, kept, values, count - 1)
-    whole_blocks_are_exact(blocks, kept, values, count - 1)
+    whole_blocks_are_exact(blocks, kept, values.size, count - 1)
     error_of_run(values, kept, last.start, last.level, share_of(last.sum, last.level))
     prove rebuild(blocks[..count], kept) == before + inside
     prove values[..end] == values[..last.start] + values[last.start..end]

@@ -1,7 +1,7 @@
 // Defines the estimates, as the series that the inverse Haar transform makes from what's kept.
 // They're in a Fraction's units. This file is only for proofs.
 
-import ./block { Block, covers, reach, share_of }
+import ./block { Block, covers, lines_up, reach, share_of }
 import ./fraction { units_in_one }
 import ./recorded { is_recorded }
 import ./shortlist { Shortlist }
@@ -84,18 +84,17 @@ pub proof fn starts_with_first_blocks(blocks: [Block], kept: Shortlist, count: I
 }
 
 // Whole blocks have an estimate for each of their values, and those add up to their exact sum.
-pub proof fn whole_blocks_are_exact(blocks: [Block], kept: Shortlist, values: [Int], count: Int) {
-  require covers(blocks, values, values.size), 0 <= count <= blocks.size
+pub proof fn whole_blocks_are_exact(blocks: [Block], kept: Shortlist, size: Int, count: Int) {
+  require lines_up(blocks, size), 0 <= count <= blocks.size
 
   spec (estimates, end) = (rebuild(blocks[..count], kept), reach(blocks, count))
-  claim 0 <= end <= values.size and estimates.size == end
-  claim estimates.sum() == values[..end].sum() * units_in_one
+  claim 0 <= end <= size and estimates.size == end
+  claim estimates.sum() == blocks[..count].sum(block => block.sum) * units_in_one
 
   if count > 0 {
     last = blocks[count - 1]
-    whole_blocks_are_exact(blocks, kept, values, count - 1)
+    whole_blocks_are_exact(blocks, kept, size, count - 1)
     run_keeps_its_mean(kept, last.start, last.level, share_of(last.sum, last.level))
-    prove values[..end].sum() == values[..last.start].sum() + last.sum
   }
 }
 

@@ -1,7 +1,71 @@
-// Says what a synopsis remembers about a block. This file is only for proofs.
+// Says what a synopsis remembers about its series. This file is only for proofs.
 
-import ./block { Detail, weight_of, weight_within }
+import ./block {
+  Block, Detail, covers, is_join, joining_keeps_line, lines_up, reach, weight_of, weight_within,
+}
 import ./shortlist { Shortlist }
+
+// Whether the blocks and the shortlist are what this whole series leaves.
+pub spec fn is_faithful(blocks: [Block], kept: Shortlist, values: [Int]) -> Bool {
+  covers(blocks, values, values.size)
+    and blocks.sum(block => block.sum) == values.sum()
+    and (every detail in kept.seen() { detail.describes(values) })
+    and kept.seen().size + blocks.size <= values.size
+    and kept.inherited_weight.units() == 0
+    and every block in blocks { is_recorded(values, kept, block.start, block.level) }
+}
+
+pub proof fn new_value_is_faithful(blocks: [Block], kept: Shortlist, values: [Int], single: Block) {
+  require is_faithful(blocks, kept, values), single.start == values.size, single.level == 0
+
+  spec longer = values + [single.sum]
+  claim is_faithful(blocks + [single], kept, longer)
+
+  prove every block in blocks { is_recorded(longer, kept, block.start, block.level) } by {
+    survives_a_new_value(values, single.sum, kept, block.start, block.level)
+  }
+
+  prove lines_up(blocks + [single], longer.size)
+  prove every block in blocks + [single] { block.summarizes(longer) }
+  prove every detail in kept.seen() { detail.describes(longer) }
+}
+
+pub proof fn joining_is_faithful(
+  rest: [Block],
+  left: Block,
+  right: Block,
+  joined: Block,
+  before: Shortlist,
+  after: Shortlist,
+  detail: Detail,
+  values: [Int],
+) {
+  require is_faithful(rest + [left, right], before, values), is_join(joined, left, right)
+  require right.start == left.start + (1 << left.level)
+  require every seen in before.seen() { seen.middle != right.start }
+  require detail.contrasts(left, right), after.follows(before, detail)
+
+  claim is_faithful(rest + [joined], after, values)
+
+  blocks = rest + [left, right]
+  prove blocks[rest.size] == left and blocks[rest.size + 1] == right
+  prove left.summarizes(values) and right.summarizes(values)
+  prove joined.summarizes(values)
+  prove detail.describes(values)
+  joining_keeps_line(rest, left, right, joined, values.size)
+  prove every block in blocks {
+    block == right or block.start + (1 << block.level) <= right.start
+  }
+
+  prove every block in blocks { is_recorded(values, after, block.start, block.level) } by {
+    survives_an_offer(values, before, after, detail, block.start, block.level)
+  }
+
+  prove weight_within(before.seen(), right.start, right.start + 1) == 0
+  offer_adds_its_weight(before, after, detail, right.start)
+  prove is_recorded(values, after, joined.start, joined.level)
+  prove every seen in after.seen() { seen == detail or before.seen().has(seen) }
+}
 
 // Whether every difference inside the block of 2^level values at `start` is accounted for, and its
 // weight is counted just once.
@@ -17,13 +81,7 @@ pub spec fn is_recorded(values: [Int], kept: Shortlist, start: Int, level: Int) 
     and is_recorded(values, kept, middle, level - 1)
 }
 
-pub proof fn survives_a_new_value(
-  values: [Int],
-  value: Int,
-  kept: Shortlist,
-  start: Int,
-  level: Int,
-) {
+proof fn survives_a_new_value(values: [Int], value: Int, kept: Shortlist, start: Int, level: Int) {
   require is_recorded(values, kept, start, level)
   claim is_recorded(values + [value], kept, start, level)
 
@@ -34,7 +92,7 @@ pub proof fn survives_a_new_value(
 }
 
 // Offering a detail whose middle is outside a block doesn't spoil that block's record.
-pub proof fn survives_an_offer(
+proof fn survives_an_offer(
   values: [Int],
   before: Shortlist,
   after: Shortlist,
@@ -60,12 +118,7 @@ pub proof fn survives_an_offer(
   }
 }
 
-pub proof fn offer_adds_its_weight(
-  before: Shortlist,
-  after: Shortlist,
-  offered: Detail,
-  middle: Int,
-) {
+proof fn offer_adds_its_weight(before: Shortlist, after: Shortlist, offered: Detail, middle: Int) {
   require after.follows(before, offered)
 
   spec added = if offered.middle == middle and offered.difference != 0 {

@@ -1,6 +1,6 @@
 // Keeps the heaviest details that fit in a budget, and accounts for the rest.
 
-import ./block { Detail }
+import ./block { Detail, is_in_order }
 import ./fraction { Fraction }
 
 pub type Budget = Int where it >= 0
@@ -12,6 +12,9 @@ pub type Shortlist {
   // The same details' differences, by their middles.
   differences: Map<Int, i128>,
   pub readonly discarded_weight: Fraction,
+  // A save doesn't say which details were discarded, so a restored shortlist inherits just their
+  // weight, and lists those that it has discarded since.
+  pub readonly inherited_weight: ProofOnly<Fraction>,
   pub readonly discarded: ProofOnly<List<Detail>>,
 }
   claim is_heap(@details.items(), ranks_below)
@@ -22,7 +25,9 @@ pub type Shortlist {
   claim every lost in @discarded {
     every detail in @details.items() { lost.weight < detail.weight or lost.middle > detail.middle }
   }
-  claim @discarded_weight.units() == @discarded.sum(lost => lost.weight.units())
+  claim @inherited_weight.units() >= 0
+  claim @discarded_weight.units()
+    == @inherited_weight.units() + @discarded.sum(lost => lost.weight.units())
   claim every detail in @seen() { detail.difference != 0 and detail.weight.units() >= 0 }
   claim every lost in @discarded { not @has(lost.middle) }
   claim @differences.size == @details.size
@@ -36,7 +41,9 @@ pub spec fn Shortlist.items(self) -> [Detail] { @details.items() }
 // Every detail that's been offered, apart from those whose difference was 0.
 pub spec fn Shortlist.seen(self) -> [Detail] { @items() + @discarded }
 
-pub spec fn Shortlist.is_lossless(self) -> Bool { @discarded.size == 0 }
+pub spec fn Shortlist.is_lossless(self) -> Bool {
+  @discarded.size == 0 and @inherited_weight.units() == 0
+}
 
 pub spec fn Shortlist.has(self, middle: Int) -> Bool { @differences.has(middle) }
 
@@ -57,6 +64,8 @@ pub spec fn Shortlist.accounts_for(self, middle: Int, difference: Int) -> Bool {
 pub spec fn Shortlist.follows(self, before: Shortlist, offered: Detail) -> Bool {
   new = if offered.difference == 0 { [] } else { [offered] }
   is_permutation(@seen(), before.seen() + new)
+    and @accounts_for(offered.middle, offered.difference)
+    and @inherited_weight == before.inherited_weight
     and (every middle, _ in @differences { middle == offered.middle or before.has(middle) })
     and (every middle, difference in before.differences { @accounts_for(middle, difference) })
     and every lost in before.discarded { @discarded.has(lost) }
@@ -68,6 +77,7 @@ pub fn Shortlist.new(budget: Budget) -> Shortlist {
     details: Heap(),
     differences: Map(),
     discarded_weight: Fraction.of(0),
+    inherited_weight: proof_only(Fraction.of(0)),
     discarded: proof_only([]),
   }
 }
@@ -78,13 +88,35 @@ internal fn Shortlist.resume(
   take details: List<Detail>,
   discarded_weight: Fraction,
 ) -> Shortlist {
+  proved require is_in_order(details)
+  proved require every detail in details { detail.difference != 0 and detail.weight.units() >= 0 }
+  proved require details.size <= budget and discarded_weight.units() >= 0
+  proved require details.size == budget or discarded_weight.units() == 0
+
+  claim result.budget == budget and is_permutation(result.items(), details)
+  claim result.inherited_weight == discarded_weight and result.discarded == []
+  claim result.discarded_weight == discarded_weight
+  claim never panics
+
   var differences = Map<Int, i128>()
-  for detail in details { differences[detail.middle] = detail.difference }
+  for index, detail in details {
+    invariant differences.size == index
+    invariant every done in details[..index] { differences.get(done.middle) == done.difference }
+    invariant every middle: Int {
+      details[..index].count(done => done.middle == middle)
+        == if differences.has(middle) { 1 } else { 0 }
+    }
+
+    prove details[..index].count(done => done.middle == detail.middle) == 0
+    differences[detail.middle] = detail.difference
+  }
+
   Shortlist {
     budget,
     details: Heap.of(details, ranks_below),
     differences,
     discarded_weight,
+    inherited_weight: proof_only(discarded_weight),
     discarded: proof_only([]),
   }
 }
@@ -93,7 +125,8 @@ internal fn Shortlist.resume(
 internal fn Shortlist.offer(edit self, detail: Detail) {
   proved require every other in @seen() { other.middle != detail.middle }
   proved require detail.weight.units() >= 0
-  proved require (@seen() + [detail]).sum(other => other.weight.units()) <= 1 << 253
+  proved require (@seen() + [detail]).sum(other => other.weight.units()) + @inherited_weight.units()
+    <= 1 << 253
 
   claim @accounts_for(detail.middle, detail.difference)
   claim @follows(old self, detail)

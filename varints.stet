@@ -14,6 +14,8 @@ internal fn encode(numbers: [i128]) -> List<u8> {
 fn put(edit out: List<u8>, number: i128) {
   var rest = number
   while not (-64 <= rest < 64) {
+    decreases max(rest, -rest)
+
     out.push(u8(rest.floor_mod(128) + 128))
     rest = rest.floor_div(128)
   }

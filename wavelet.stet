@@ -3,18 +3,18 @@
 pub module
 
 import ./block {
-  Block, contrast, covers, first_blocks_sum, is_possible_sum, join, joining_keeps_cover,
-  one_per_level, only_last_may_pair, reach, sum_is_possible, weight_within,
+  Block, contrast, first_blocks_are_possible, is_possible_sum, join, one_per_level,
+  only_last_may_pair, reach,
 }
 import ./contents
-import ./energy { a_value_adds_little, energy, most_per_value, pairing_adds_nothing }
 import ./envelope
 import ./estimate
 import ./fraction { units_in_one }
 import ./loss { error_is_discarded_weight, no_miss_exceeds_the_sum, square, squared_misses }
 import ./rebuilt { lossless_blocks_are_exact, rebuild, sum_in_units, whole_blocks_are_exact }
-import ./recorded { is_recorded, offer_adds_its_weight, survives_a_new_value, survives_an_offer }
+import ./recorded { is_faithful, joining_is_faithful, new_value_is_faithful }
 import ./shortlist { Shortlist }
+import ./sound { is_sound, joining_is_sound, new_value_is_sound, pair_can_be_joined }
 import ./varints
 
 pub type Budget = shortlist.Budget
@@ -41,32 +41,30 @@ pub type Synopsis {
   // smallest, one for each bit that's set in `size`, so a series never needs padding.
   blocks: List<Block>,
   kept: Shortlist,
-  // The series itself, for claims to refer to. It takes no memory.
+  // The values added since the synopsis was started or restored, for claims to refer to. They take
+  // no memory.
   pub readonly values: ProofOnly<List<Int>>,
 }
-  claim @size == @values.size and covers(@blocks, @values, @size)
-  claim @blocks.sum(waiting => waiting.sum) == @values.sum()
-  claim every detail in @kept.seen() { detail.describes(@values) }
-  claim @kept.seen().size + @blocks.size <= @size
-  // A detail's middle is strictly inside a block, so the next one's can't be taken already.
-  claim every waiting in @blocks {
-    every detail in @kept.seen() { detail.middle != waiting.start }
-  }
-  claim every waiting in @blocks { is_recorded(@values, @kept, waiting.start, waiting.level) }
-  claim energy(@blocks, @kept.seen()) <= @size * most_per_value()
-  // Two blocks are only the same size partway through an add, where no caller sees them.
-  claim every pub method {
-    if one_per_level((old self).blocks) { one_per_level(@blocks) }
-  }
+  claim is_sound(@blocks, @kept, @size)
+  claim one_per_level(@blocks)
+  claim @values.size <= @size
+  claim if @has_whole_series() { is_faithful(@blocks, @kept, @values) }
+
+// Whether `values` goes back to the first value. It does unless some came before a restore.
+pub spec fn Synopsis.has_whole_series(self) -> Bool { @values.size == @size }
+
+// Whether the whole series is known, and no detail of it was discarded.
+spec fn Synopsis.is_exact(self) -> Bool { @has_whole_series() and @kept.is_lossless() }
 
 // The estimate of each value, in a Fraction's units. Every answer is stated in terms of these.
 pub spec fn Synopsis.estimates(self) -> [Int] {
   claim result.size == @size
-  claim result.sum() == @values.sum() * units_in_one
-  claim if @kept.is_lossless() { result == @values.map(value => value * units_in_one) }
+  claim result.sum() == @blocks.sum(waiting => waiting.sum) * units_in_one
+  claim if @has_whole_series() { result.sum() == @values.sum() * units_in_one }
+  claim if @is_exact() { result == @values.map(value => value * units_in_one) }
 
-  proof whole_blocks_are_exact(@blocks, @kept, @values, @blocks.size)
-  proof if @kept.is_lossless() {
+  proof whole_blocks_are_exact(@blocks, @kept, @size, @blocks.size)
+  proof if @is_exact() {
     lossless_blocks_are_exact(@blocks, @kept, @values, @blocks.size)
   }
 
@@ -76,7 +74,7 @@ pub spec fn Synopsis.estimates(self) -> [Int] {
 // Starts an empty series that keeps at most `budget` details. Memory is only used as they're found.
 pub fn Synopsis.new(budget: Budget) -> Synopsis {
   claim result.values == [] and result.kept.budget == budget
-  claim one_per_level(result.blocks)
+  claim result.has_whole_series()
   claim never panics
   claim terminates
 
@@ -95,25 +93,30 @@ pub fn Synopsis.budget(self) -> Budget {
 // Adds a value to the end of the series.
 pub fn Synopsis.add(edit self, value: Int) {
   claim @values == old @values + [value] and @kept.budget == old @kept.budget
+  claim @size == old @size + 1
+  claim @estimates().sum() == (old self).estimates().sum() + value * units_in_one
   claim never panics except [series_is_full]
   claim before series_is_full() { old @size == Int.max_value() }
   claim terminates
 
   if @size == Int.max_value() { series_is_full() }
 
-  @values = proof_only(@values + [value])
-  prove every waiting in @blocks { is_recorded(@values, @kept, waiting.start, waiting.level) } by {
-    survives_a_new_value(old @values, value, @kept, waiting.start, waiting.level)
-  }
+  single = Block { start: @size, level: 0, sum: value }
+  proof new_value_is_sound(@blocks, @kept, single)
+  proof if @has_whole_series() { new_value_is_faithful(@blocks, @kept, @values, single) }
 
-  proof a_value_adds_little(value)
-  @blocks.push(Block { start: @size, level: 0, sum: value })
+  @values = proof_only(@values + [value])
+  @blocks.push(single)
   @size += 1
-  while @has_pair() {
-    invariant if one_per_level(old @blocks) { only_last_may_pair(@blocks) }
+  while has_pair(@blocks) {
+    invariant is_sound(@blocks, @kept, @size) and only_last_may_pair(@blocks)
+    invariant if @values.size == @size { is_faithful(@blocks, @kept, @values) }
+    invariant @blocks.sum(waiting => waiting.sum)
+      == (old @blocks).sum(waiting => waiting.sum) + value
+    invariant @kept.budget == old @kept.budget
     decreases @blocks.size
 
-    @join_pair()
+    join_pair(edit @blocks, edit @kept, @values)
   }
 }
 
@@ -121,54 +124,43 @@ pub fn Synopsis.add(edit self, value: Int) {
 fn series_is_full() -> never { panic("a series can't have more than 2^63 - 1 values") }
 
 // Whether the last two blocks are the same size.
-fn Synopsis.has_pair(self) -> Bool {
-  @blocks.size >= 2 and @blocks[@blocks.size - 2].level == @blocks[@blocks.size - 1].level
+fn has_pair(blocks: [Block]) -> Bool {
+  blocks.size >= 2 and blocks[blocks.size - 2].level == blocks[blocks.size - 1].level
 }
 
-// Replaces the last two blocks with their sum, and offers their difference to the shortlist.
-fn Synopsis.join_pair(edit self) {
-  proved require @blocks.size >= 2
-    and @blocks[@blocks.size - 2].level == @blocks[@blocks.size - 1].level
+// Replaces the last two blocks with their sum, and offers their difference to the shortlist. It
+// can't be a method, since a Synopsis has only one block of each size. Only the proof looks at
+// `values`.
+fn join_pair(edit blocks: List<Block>, edit kept: Shortlist, values: ProofOnly<List<Int>>) {
+  spec size = reach(old blocks, old blocks.size)
+  proved require has_pair(blocks) and only_last_may_pair(blocks) and is_sound(blocks, kept, size)
 
-  claim @blocks.size == old @blocks.size - 1
-  claim if only_last_may_pair(old @blocks) { only_last_may_pair(@blocks) }
-  claim @values == old @values and @kept.budget == old @kept.budget
+  claim blocks.size == old blocks.size - 1 and kept.budget == old kept.budget
+  claim only_last_may_pair(blocks) and is_sound(blocks, kept, size)
+  claim blocks.sum(waiting => waiting.sum) == (old blocks).sum(waiting => waiting.sum)
+  claim if is_faithful(old blocks, old kept, values) { is_faithful(blocks, kept, values) }
   claim never panics
 
-  (left, right) = (@blocks[@blocks.size - 2], @blocks[@blocks.size - 1])
-  prove left.summarizes(@values) and right.summarizes(@values)
-  proof sum_is_possible(@values, left.start, right.start)
-  proof sum_is_possible(@values, right.start, @size)
-  detail = contrast(left, right)
-  prove detail.describes(@values)
-  prove every waiting in @blocks {
-    waiting == right or waiting.start + (1 << waiting.level) <= right.start
+  (left, right) = (blocks[blocks.size - 2], blocks[blocks.size - 1])
+  spec rest = blocks[..blocks.size - 2]
+  prove blocks == rest + [left, right]
+  proof pair_can_be_joined(rest, left, right, kept, size)
+  (joined, detail) = (join(left, right), contrast(left, right))
+  kept.offer(detail)
+  blocks.truncate(blocks.size - 2)
+  blocks.push(joined)
+
+  prove blocks == rest + [joined]
+  proof joining_is_sound(rest, left, right, joined, old kept, kept, detail, size)
+  proof if is_faithful(old blocks, old kept, values) {
+    joining_is_faithful(rest, left, right, joined, old kept, kept, detail, values)
   }
-
-  prove weight_within(@kept.seen(), right.start, right.start + 1) == 0
-
-  spec rest = @blocks[..@blocks.size - 2]
-  spec joined = join(left, right)
-  proof pairing_adds_nothing(left.sum, right.sum, left.level)
-  prove @blocks == rest + [left, right]
-  proof joining_keeps_cover(rest, left, right, joined, @values)
-  prove energy(rest + [joined], @kept.seen() + [detail]) == energy(@blocks, @kept.seen())
-  prove (@kept.seen() + [detail]).sum(seen => seen.weight.units())
-    <= energy(rest + [joined], @kept.seen() + [detail])
-  @kept.offer(detail)
-  proof offer_adds_its_weight(old @kept, @kept, detail, right.start)
-  prove every seen in @kept.seen() { seen == detail or (old @kept).seen().has(seen) }
-  prove every waiting in @blocks { is_recorded(@values, @kept, waiting.start, waiting.level) } by {
-    survives_an_offer(@values, old @kept, @kept, detail, waiting.start, waiting.level)
-  }
-
-  @blocks.truncate(@blocks.size - 2)
-  @blocks.push(join(left, right))
-  prove energy(@blocks, @kept.seen()) <= energy(@blocks, (old @kept).seen() + [detail])
 }
 
 pub fn Synopsis.add_all(edit self, values: [Int]) {
   claim @values == old @values + values and @kept.budget == old @kept.budget
+  claim @size == old @size + values.size
+  claim @estimates().sum() == (old self).estimates().sum() + values.sum() * units_in_one
   claim never panics except [series_is_full]
   claim before series_is_full() { old @size + values.size > Int.max_value() }
   claim terminates
@@ -180,14 +172,14 @@ pub fn Synopsis.add_all(edit self, values: [Int]) {
 pub fn Synopsis.total(self) -> i128 {
   claim never panics
   claim terminates
-  claim result == @values.sum()
+  claim result * units_in_one == @estimates().sum()
+  claim if @has_whole_series() { result == @values.sum() }
 
   prove every count in 0..=@blocks.size {
     is_possible_sum(@blocks[..count].sum(waiting => waiting.sum), reach(@blocks, count))
       and 0 <= reach(@blocks, count) <= @size
   } by {
-    first_blocks_sum(@blocks, @values, count)
-    sum_is_possible(@values, 0, reach(@blocks, count))
+    first_blocks_are_possible(@blocks, @size, count)
   }
 
   @blocks.sum(waiting => waiting.sum)
@@ -199,7 +191,7 @@ pub fn Synopsis.value_at(self, index: Int) -> Fraction? {
   claim terminates
   claim (result is not none) == (0 <= index < @size)
   claim if result is some(value) { value.units() == @estimates()[index] }
-  claim if result is some(value) and @kept.is_lossless() { value == Fraction.of(@values[index]) }
+  claim if result is some(value) and @is_exact() { value == Fraction.of(@values[index]) }
 
   if 0 <= index < @size { @range_sum(index, index + 1) } else { none }
 }
@@ -211,12 +203,14 @@ pub fn Synopsis.range_sum(self, start: Int, end: Int) -> Fraction? {
   claim terminates
   claim (result is not none) == (0 <= start <= end <= @size)
   claim if result is some(sum) { sum.units() == @estimates()[start..end].sum() }
-  claim if result is some(sum) and (@kept.is_lossless() or end - start == @size) {
+  claim if result is some(sum)
+      and @has_whole_series()
+      and (@kept.is_lossless() or end - start == @size) {
     sum.units() == @values[start..end].sum() * units_in_one
   }
 
   if not (0 <= start <= end <= @size) { return none }
-  prove if @kept.is_lossless() {
+  prove if @is_exact() {
     @estimates()[start..end].sum() == @values[start..end].sum() * units_in_one
   } by {
     sum_in_units(@values, start, end)
@@ -287,7 +281,7 @@ fn Synopsis.sum_before(self, position: Int) -> Fraction {
   claim estimate.is_within(result.units(), 1 << 200)
   claim never panics
 
-  estimate.sum_before(@blocks, @kept, position, @values)
+  estimate.sum_before(@blocks, @kept, position)
 }
 
 // Returns the details that are kept, from the heaviest to the lightest.
@@ -296,7 +290,11 @@ pub fn Synopsis.details(self) -> List<Detail> {
   claim terminates
   claim is_permutation(result, @kept.items())
   claim result.size <= @kept.budget and (@kept.is_lossless() or result.size == @kept.budget)
-  claim every detail in result { detail.describes(@values) }
+  claim every detail in result { detail.is_possible(@size) }
+  claim if @has_whole_series() {
+    every detail in result { detail.describes(@values) }
+  }
+
   claim every lost in @kept.discarded {
     every detail in result { lost.weight <= detail.weight }
   }
@@ -317,20 +315,36 @@ pub fn Synopsis.details(self) -> List<Detail> {
 pub fn Synopsis.squared_error(self) -> Fraction {
   claim never panics
   claim terminates
-  claim result.units() * units_in_one == squared_misses(@values, @estimates())
-  claim every i in 0..@size {
-    square(@values[i] * units_in_one - @estimates()[i]) <= result.units() * units_in_one
-  } by {
-    no_miss_exceeds_the_sum(@values, @estimates(), i)
+  claim if @has_whole_series() {
+    result.units() * units_in_one == squared_misses(@values, @estimates())
   }
 
-  claim result.units() == @kept.discarded.sum(lost => lost.weight.units())
-  claim (result == Fraction.of(0)) == @kept.is_lossless()
-  claim if @kept.budget >= @size - 1 { result == Fraction.of(0) }
+  claim if @has_whole_series() {
+    every i in 0..@size {
+      square(@values[i] * units_in_one - @estimates()[i]) <= result.units() * units_in_one
+    }
+  }
 
-  proof error_is_discarded_weight(@blocks, @kept, @values)
+  claim result.units()
+    == @kept.inherited_weight.units() + @kept.discarded.sum(lost => lost.weight.units())
+  claim if @has_whole_series() {
+    result.units() == @kept.discarded.sum(lost => lost.weight.units())
+  }
+
+  claim (result == Fraction.of(0)) == @kept.is_lossless()
+  claim if @has_whole_series() and @kept.budget >= @size - 1 { result == Fraction.of(0) }
+
+  proof if @has_whole_series() {
+    error_is_discarded_weight(@blocks, @kept, @values)
+    prove every i in 0..@size {
+      square(@values[i] * units_in_one - @estimates()[i]) <= squared_misses(@values, @estimates())
+    } by {
+      no_miss_exceeds_the_sum(@values, @estimates(), i)
+    }
+  }
+
   prove every lost in @kept.discarded { lost.weight.units() > 0 } by {
-    prove lost.describes(@values) and lost.difference != 0
+    prove lost.is_possible(@size) and lost.difference != 0
   }
 
   @kept.discarded_weight
@@ -339,11 +353,17 @@ pub fn Synopsis.squared_error(self) -> Fraction {
 // Returns the bytes to store, in the format that FORMAT.md describes. They depend only on the
 // budget and the values.
 pub fn Synopsis.save(self) -> List<u8> {
+  claim never panics
+  claim terminates
+
   envelope.seal(varints.encode(contents.write(@size, @blocks, @kept)))
 }
 
 // Returns a synopsis that answers, and carries on, just as the one that was saved would have.
 pub fn Synopsis.restore(bytes: [u8]) -> Synopsis fails Refusal {
+  claim never panics
+  claim terminates
+
   numbers = varints.decode(envelope.open(bytes)) else fail :damaged
   saved = contents.read(numbers) else fail :damaged
   Synopsis { size: saved.size, blocks: saved.blocks, kept: saved.kept, values: proof_only([]) }

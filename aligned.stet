@@ -1,0 +1,38 @@
+// Says where a run of 2^level values can start, so that a detail's middle is enough to place it.
+// This file is only for proofs.
+
+pub spec fn is_aligned(position: Int, level: Int) -> Bool {
+  opaque
+
+  0 <= level <= 63 and 0 <= position and position % (1 << level) == 0
+}
+
+// The level of the only run that can have this middle.
+pub spec fn level_at(middle: Int) -> Int {
+  claim 1 <= result <= 65
+
+  if 0 < middle <= Int.max_value() { middle.trailing_zeros() + 1 } else { 1 }
+}
+
+pub proof fn next_run_is_aligned(start: Int, level: Int, smaller: Int) {
+  require is_aligned(start, level), 0 <= smaller <= level
+  claim is_aligned(start, smaller) and is_aligned(start + (1 << level), smaller)
+}
+
+pub proof fn middle_tells_its_level(start: Int, level: Int) {
+  require is_aligned(start, level), 1 <= level <= 62, start + (1 << level) <= Int.max_value()
+
+  spec middle = start + (1 << (level - 1))
+  claim level_at(middle) == level
+  claim is_aligned(start, level - 1) and is_aligned(middle, level - 1)
+}
+
+pub proof fn aligned_middle_is_wide(middle: Int, level: Int) {
+  require is_aligned(middle, level), 0 < middle <= Int.max_value()
+  claim level_at(middle) > level
+}
+
+pub proof fn run_starts_in_series(middle: Int) {
+  require 0 < middle <= Int.max_value()
+  claim 1 << (level_at(middle) - 1) <= middle
+}

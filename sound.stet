@@ -1,0 +1,107 @@
+// Says what holds of every synopsis, even one that was restored from false contents. It's all that
+// adding and asking need in order not to panic. This file is only for proofs.
+
+import ./aligned { is_aligned, level_at, middle_tells_its_level, next_run_is_aligned }
+import ./block {
+  Block, Detail, is_join, joining_keeps_line, lines_up, only_last_may_pair, reach, weight_of,
+}
+import ./energy { a_value_adds_little, energy, most_per_value, pairing_adds_nothing }
+import ./shortlist { Shortlist }
+
+pub spec fn is_sound(blocks: [Block], kept: Shortlist, size: Int) -> Bool {
+  0 <= size <= Int.max_value()
+    and lines_up(blocks, size)
+    and (every block in blocks { block.is_possible() and is_aligned(block.start, block.level) })
+    and (every detail in kept.seen() { detail.is_possible(size) })
+    // A detail's middle is strictly inside a block, so the next one's can't be taken already.
+    and (every block in blocks {
+      every detail in kept.seen() { detail.middle != block.start }
+    })
+    and energy(blocks, kept.seen()) + kept.inherited_weight.units() <= size * most_per_value()
+}
+
+pub proof fn new_value_is_sound(blocks: [Block], kept: Shortlist, single: Block) {
+  require is_sound(blocks, kept, single.start), single.start < Int.max_value()
+  require single.level == 0, Int.min_value() <= single.sum <= Int.max_value()
+
+  claim is_sound(blocks + [single], kept, single.start + 1)
+
+  a_value_adds_little(single.sum)
+  prove is_aligned(single.start, 0)
+  prove lines_up(blocks + [single], single.start + 1)
+}
+
+// The last two blocks can be joined, and their detail has a place and a weight that fit.
+pub proof fn pair_can_be_joined(
+  rest: [Block],
+  left: Block,
+  right: Block,
+  kept: Shortlist,
+  size: Int,
+) {
+  require is_sound(rest + [left, right], kept, size), left.level == right.level
+  require only_last_may_pair(rest + [left, right])
+
+  claim right.start == left.start + (1 << left.level) and size == right.start + (1 << left.level)
+  claim left.level < 62 and left.is_possible() and right.is_possible()
+  claim is_aligned(left.start, left.level + 1) and level_at(right.start) == left.level + 1
+  claim every detail in kept.seen() { detail.middle != right.start }
+  claim kept.seen().sum(detail => detail.weight.units())
+      + kept.inherited_weight.units()
+      + weight_of(left.sum - right.sum, left.level + 1)
+    <= 1 << 253
+
+  blocks = rest + [left, right]
+  prove blocks[rest.size] == left and blocks[rest.size + 1] == right
+  prove left.start == reach(blocks, rest.size) and right.start == reach(blocks, rest.size + 1)
+  if rest.last() is some(previous) {
+    prove previous == blocks[rest.size - 1] and previous.level > left.level
+    next_run_is_aligned(previous.start, previous.level, left.level + 1)
+  }
+
+  prove is_aligned(left.start, left.level + 1)
+  middle_tells_its_level(left.start, left.level + 1)
+  pairing_adds_nothing(left.sum, right.sum, left.level)
+  prove rest.sum(block => weight_of(block.sum, block.level)) >= 0
+}
+
+pub proof fn joining_is_sound(
+  rest: [Block],
+  left: Block,
+  right: Block,
+  joined: Block,
+  before: Shortlist,
+  after: Shortlist,
+  detail: Detail,
+  size: Int,
+) {
+  require is_sound(rest + [left, right], before, size), is_join(joined, left, right)
+  require only_last_may_pair(rest + [left, right])
+  require detail.contrasts(left, right), after.follows(before, detail)
+
+  claim is_sound(rest + [joined], after, size)
+
+  pair_can_be_joined(rest, left, right, before, size)
+  joining_keeps_line(rest, left, right, joined, size)
+  pairing_adds_nothing(left.sum, right.sum, left.level)
+  prove joined.is_possible()
+  prove detail.is_possible(size)
+  prove every seen in after.seen() { seen == detail or before.seen().has(seen) }
+  prove every block in rest + [joined] { block.start < right.start }
+  prove energy(rest + [joined], before.seen() + [detail])
+    == energy(rest + [left, right], before.seen())
+  prove energy(rest + [joined], after.seen()) <= energy(rest + [joined], before.seen() + [detail])
+}
+
+// What's kept at a run's middle is a difference that a run of that level could have.
+pub proof fn kept_difference_fits(kept: Shortlist, size: Int, middle: Int) {
+  require every detail in kept.seen() { detail.is_possible(size) }
+
+  spec most = (1 << (level_at(middle) - 1)) * u64.max_value()
+  claim -most <= kept.difference_or_zero(middle) <= most
+
+  if kept.has(middle) {
+    prove kept.items().count(detail => detail.middle == middle) == 1
+    prove any detail in kept.items() { detail.middle == middle }
+  }
+}
