@@ -23,7 +23,19 @@ const length_at = 5
 const contents_at = 13
 const checksum_size = 4
 
+// Whether the bytes have the mark and the version, and the length and the checksum that they state.
+internal spec fn is_sealed(bytes: [u8]) -> Bool {
+  end = bytes.size - 4
+  end >= 13
+    and bytes[..4] == mark
+    and bytes[4] == version
+    and big_endian(bytes[5..13]) == end - 13
+    and big_endian(bytes[end..]) == crc.crc32_of(0, bytes[..end])
+}
+
 internal fn seal(contents: [u8]) -> List<u8> {
+  claim is_sealed(result) and result[13..result.size - 4] == contents
+
   var out = List<u8>()
   out.extend(mark)
   out.push(version)
@@ -35,6 +47,9 @@ internal fn seal(contents: [u8]) -> List<u8> {
 
 // Returns the contents that were sealed.
 internal fn open(bytes: [u8]) -> [u8] fails Refusal {
+  claim succeeds == is_sealed(bytes)
+  claim if succeeds { result == bytes[13..bytes.size - 4] }
+
   if not bytes.starts_with(mark) { fail :not_a_synopsis }
 
   // This comes before any check for damage, since another version may check in another way.
@@ -46,4 +61,30 @@ internal fn open(bytes: [u8]) -> [u8] fails Refusal {
   if end < contents_at or bytes.be64(length_at) != u64(end - contents_at) { fail :damaged }
   if bytes.be32(end) != crc.crc32(0, bytes[..end]) { fail :damaged }
   bytes[contents_at..end]
+}
+
+internal proof fn length_is_fixed(sealed: [u8], other: [u8]) {
+  require is_sealed(sealed), other.size != sealed.size
+  require other.is_prefix_of(sealed) or sealed.is_prefix_of(other)
+
+  claim not is_sealed(other)
+
+  if other.size >= 13 { prove other[5..13] == sealed[5..13] }
+}
+
+internal proof fn change_shows(sealed: [u8], at: Int, byte: u8) {
+  require is_sealed(sealed), 0 <= at < sealed.size, byte != sealed[at]
+
+  spec changed = sealed.with_item_at(at, byte)
+  claim not is_sealed(changed)
+
+  end = sealed.size - 4
+  if at < end {
+    crc.crc32_shows_change(0, sealed[..end], at, byte)
+    prove changed[..end] == sealed[..end].with_item_at(at, byte)
+    prove changed[end..] == sealed[end..]
+  } else {
+    prove changed[..end] == sealed[..end]
+    prove big_endian(changed[end..]) != big_endian(sealed[end..])
+  }
 }

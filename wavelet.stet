@@ -353,6 +353,7 @@ pub fn Synopsis.squared_error(self) -> Fraction {
 // Returns the bytes to store, in the format that FORMAT.md describes. They depend only on the
 // budget and the values.
 pub fn Synopsis.save(self) -> List<u8> {
+  claim envelope.is_sealed(result)
   claim never panics
   claim terminates
 
@@ -361,6 +362,7 @@ pub fn Synopsis.save(self) -> List<u8> {
 
 // Returns a synopsis that answers, and carries on, just as the one that was saved would have.
 pub fn Synopsis.restore(bytes: [u8]) -> Synopsis fails Refusal {
+  claim if succeeds { envelope.is_sealed(bytes) }
   claim never panics
   claim terminates
 
