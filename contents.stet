@@ -4,24 +4,74 @@
 import ./aligned {
   aligned_middle_is_wide, is_aligned, level_at, next_run_is_aligned, run_starts_in_series,
 }
-import ./block { Block, Detail, is_in_order, lines_up, one_per_level, weigh, weight_of }
+import ./block { Block, Detail, is_in_order, lines_up, one_per_level, reach, weigh, weight_of }
 import ./energy { energy, most_per_value }
 import ./fraction { Fraction, product, units_in_one }
 import ./shortlist { Shortlist }
-import ./sound { is_sound }
+import ./sound { is_sound, parts_are_small }
+import ./varints
 
 // The budget, the size and the error's three words come before the sums.
 const sums_at = 5
 
 internal data Contents { size: Int, blocks: List<Block>, kept: Shortlist }
 
+internal spec fn Contents.is_valid(self) -> Bool {
+  is_sound(@blocks, @kept, @size) and one_per_level(@blocks)
+}
+
+internal spec fn Contents.matches(self, other: Contents) -> Bool {
+  @size == other.size and @blocks == other.blocks and @kept.matches(other.kept)
+}
+
+// Whether these are the numbers for a synopsis whose details, in order, are the ones given.
+internal spec fn lays_out(
+  numbers: [i128],
+  size: Int,
+  blocks: [Block],
+  kept: Shortlist,
+  details: [Detail],
+) -> Bool {
+  (high, middle, low) = kept.discarded_weight.words()
+  numbers.size >= sums_at + blocks.size
+    and numbers[0] == kept.budget
+    and numbers[1] == size
+    and numbers[2] == high
+    and numbers[3] == middle
+    and numbers[4] == low
+    and starts_with_sums(numbers[sums_at..], blocks)
+    and are_pairs(numbers[sums_at + blocks.size..], details)
+    and is_permutation(details, kept.items())
+    and is_in_order(details)
+}
+
+spec fn starts_with_sums(numbers: [i128], blocks: [Block]) -> Bool {
+  blocks.size <= numbers.size and every i, block in blocks { numbers[i] == block.sum }
+}
+
+spec fn are_pairs(numbers: [i128], details: [Detail]) -> Bool {
+  numbers.size == 2 * details.size and every i, detail in details {
+    numbers[2 * i] == detail.middle and numbers[2 * i + 1] == detail.difference
+  }
+}
+
 internal fn write(size: Int, blocks: [Block], kept: Shortlist) -> List<i128> {
+  claim lays_out(result, size, blocks, kept, kept.earliest_first())
+  claim if is_sound(blocks, kept, size) { result.all(number => varints.fits(number)) }
+
   (high, middle, low) = kept.discarded_weight.words()
   var numbers: List<i128> = [kept.budget, size, high, middle, low]
   for block in blocks { numbers.push(block.sum) }
 
   // The heap's own order depends on when the synopsis was last restored.
-  for detail in kept.earliest_first() {
+  details = kept.earliest_first()
+  spec head = numbers
+  prove starts_with_sums(head[sums_at..], blocks) and head.size == sums_at + blocks.size
+  proof if is_sound(blocks, kept, size) { parts_are_small(blocks, kept, size) }
+  for index, detail in details {
+    invariant head.is_prefix_of(numbers) and are_pairs(numbers[head.size..], details[..index])
+    invariant if is_sound(blocks, kept, size) { numbers.all(number => varints.fits(number)) }
+
     numbers.push(detail.middle)
     numbers.push(detail.difference)
   }
@@ -29,13 +79,25 @@ internal fn write(size: Int, blocks: [Block], kept: Shortlist) -> List<i128> {
   numbers
 }
 
+internal spec fn is_written(numbers: [i128], original: Contents) -> Bool {
+  original.is_valid()
+    and lays_out(
+      numbers,
+      original.size,
+      original.blocks,
+      original.kept,
+      original.kept.earliest_first(),
+    )
+}
+
 // Returns none unless the numbers could be a synopsis's.
 //
 // Adding a value has to keep every rule that's checked here. Otherwise false contents could be
 // accepted, and a later save of them refused.
 internal fn read(numbers: [i128]) -> Contents? {
-  claim if result is some(saved) {
-    is_sound(saved.blocks, saved.kept, saved.size) and one_per_level(saved.blocks)
+  claim if result is some(saved) { saved.is_valid() }
+  claim every original: Contents {
+    if is_written(numbers, original) { result is some(saved) and saved.matches(original) }
   }
 
   claim never panics
@@ -46,7 +108,25 @@ internal fn read(numbers: [i128]) -> Contents? {
   size = try count_of(numbers[1])
   error = Fraction.of_words(numbers[2], try u64.of(numbers[3]), try u64.of(numbers[4]))
   blocks = try read_blocks(size, numbers[sums_at..])
+  prove every original: Contents {
+    if is_written(numbers, original) {
+      blocks == original.blocks
+        and are_details_of(numbers[sums_at + blocks.size..], size, original.kept.earliest_first())
+    }
+  }
+
   details = try read_details(size, numbers[sums_at + blocks.size..])
+  prove every original: Contents {
+    if is_written(numbers, original) {
+      is_permutation(details, original.kept.items()) and error == original.kept.discarded_weight
+    }
+  }
+
+  prove every original: Contents {
+    if is_written(numbers, original) {
+      energy(blocks, details) + error.units() <= size * most_per_value()
+    }
+  }
 
   if details.size > budget or error < Fraction.of(0) { return none }
   if details.size < budget and error != Fraction.of(0) { return none }
@@ -77,6 +157,22 @@ spec fn is_bit_of(block: Block, size: Int) -> Bool {
     and 1 << block.level <= size - block.start < 2 << block.level
 }
 
+spec fn are_blocks_of(numbers: [i128], size: Int, blocks: [Block]) -> Bool {
+  starts_with_sums(numbers, blocks)
+    and lines_up(blocks, size)
+    and one_per_level(blocks)
+    and every block in blocks { block.is_possible() }
+}
+
+// The blocks after one can't add up to its size, so it stands for the highest bit that's left.
+proof fn block_is_highest_bit(blocks: [Block], size: Int, index: Int) {
+  require lines_up(blocks, size), one_per_level(blocks), 0 <= index < blocks.size
+  claim 1 << blocks[index].level <= size - blocks[index].start < 2 << blocks[index].level
+  decreases blocks.size - index
+
+  if index + 1 < blocks.size { block_is_highest_bit(blocks, size, index + 1) }
+}
+
 // Reads a sum for each bit that's set in the size.
 fn read_blocks(size: Int, numbers: [i128]) -> List<Block>? {
   require size >= 0
@@ -88,6 +184,10 @@ fn read_blocks(size: Int, numbers: [i128]) -> List<Block>? {
       and every block in blocks { block.is_possible() and is_bit_of(block, size) }
   }
 
+  claim every original: List<Block> {
+    if are_blocks_of(numbers, size, original) { result == original }
+  }
+
   claim never panics
   claim terminates
 
@@ -96,7 +196,23 @@ fn read_blocks(size: Int, numbers: [i128]) -> List<Block>? {
     invariant 0 <= start <= size and blocks.size <= numbers.size
     invariant lines_up(blocks, start) and one_per_level(blocks)
     invariant every block in blocks { block.is_possible() and is_bit_of(block, size) }
+    invariant every original: List<Block> {
+      if are_blocks_of(numbers, size, original) {
+        blocks.is_prefix_of(original) and start == reach(original, blocks.size)
+      }
+    }
+
     decreases size - start
+
+    prove every original: List<Block> {
+      if are_blocks_of(numbers, size, original) {
+        blocks.size < original.size
+          and original[blocks.size].start == start
+          and original[blocks.size].level == (size - start).bit_width() - 1
+      }
+    } by {
+      block_is_highest_bit(original, size, blocks.size)
+    }
 
     block = Block {
       start,
@@ -121,7 +237,17 @@ fn read_blocks(size: Int, numbers: [i128]) -> List<Block>? {
   blocks
 }
 
+spec fn are_details_of(numbers: [i128], size: Int, details: [Detail]) -> Bool {
+  are_pairs(numbers, details)
+    and is_in_order(details)
+    and every detail in details { detail.is_possible(size) and detail.difference != 0 }
+}
+
 fn read_details(size: Int, numbers: [i128]) -> List<Detail>? {
+  claim every original: List<Detail> {
+    if are_details_of(numbers, size, original) { result == original }
+  }
+
   claim if result is some(details) {
     is_in_order(details)
       and every detail in details { detail.is_possible(size) and detail.difference != 0 }
@@ -133,6 +259,10 @@ fn read_details(size: Int, numbers: [i128]) -> List<Detail>? {
   var details = List<Detail>()
   for index in 0..numbers.size / 2 {
     invariant is_in_order(details)
+    invariant every original: List<Detail> {
+      if are_details_of(numbers, size, original) { details == original[..index] }
+    }
+
     invariant every detail in details { detail.is_possible(size) and detail.difference != 0 }
 
     detail = try read_detail(size, try Int.of(numbers[2 * index]), numbers[2 * index + 1])
@@ -145,6 +275,15 @@ fn read_details(size: Int, numbers: [i128]) -> List<Detail>? {
 
 fn read_detail(size: Int, middle: Int, difference: i128) -> Detail? {
   claim if result is some(detail) { detail.is_possible(size) and detail.difference != 0 }
+  claim every original: Detail {
+    if original.is_possible(size)
+        and original.middle == middle
+        and original.difference == difference
+        and difference != 0 {
+      result == original
+    }
+  }
+
   claim never panics
 
   if not (0 < middle < size) { return none }

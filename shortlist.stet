@@ -71,6 +71,13 @@ pub spec fn Shortlist.follows(self, before: Shortlist, offered: Detail) -> Bool 
     and every lost in before.discarded { @discarded.has(lost) }
 }
 
+// Whether the two differ at most in their layout, and in what they know of the details discarded.
+pub spec fn Shortlist.matches(self, other: Shortlist) -> Bool {
+  @budget == other.budget
+    and @discarded_weight == other.discarded_weight
+    and is_permutation(@items(), other.items())
+}
+
 pub fn Shortlist.new(budget: Budget) -> Shortlist {
   Shortlist {
     budget,
@@ -182,12 +189,35 @@ pub fn Shortlist.heaviest_first(self) -> List<Detail> {
 }
 
 pub fn Shortlist.earliest_first(self) -> List<Detail> {
+  claim is_permutation(result, @items()) and is_in_order(result)
+  claim never panics
+
   var details = copy @details.unordered()
   details.sort_by_int(detail => detail.middle)
+  prove every middle: Int { details.count(detail => detail.middle == middle) <= 1 }
+  proof middles_differ(details)
   details
 }
 
 // A tie is settled by position, so that what's kept doesn't depend on the heap's layout.
 fn ranks_below(a: Detail, b: Detail) -> Bool {
   a.weight < b.weight or (a.weight == b.weight and a.middle > b.middle)
+}
+
+proof fn middles_differ(details: [Detail]) {
+  require every middle: Int { details.count(detail => detail.middle == middle) <= 1 }
+  claim every j in 0..details.size {
+    every i in 0..j { details[i].middle != details[j].middle }
+  }
+
+  prove every j in 0..details.size {
+    every i in 0..j { details[i].middle != details[j].middle }
+  } by {
+    middle = details[j].middle
+    prove details == details[..j] + details[j..]
+    prove details.count(detail => detail.middle == middle) <= 1
+    prove details[j..][0].middle == middle
+    prove details[j..].count(detail => detail.middle == middle) >= 1
+    prove details[..j].count(detail => detail.middle == middle) == 0
+  }
 }

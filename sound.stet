@@ -105,3 +105,20 @@ pub proof fn kept_difference_fits(kept: Shortlist, size: Int, middle: Int) {
     prove any detail in kept.items() { detail.middle == middle }
   }
 }
+
+// Every number that's saved fits in 126 bits.
+pub proof fn parts_are_small(blocks: [Block], kept: Shortlist, size: Int) {
+  require is_sound(blocks, kept, size)
+
+  claim every block in blocks { -(1 << 125) <= block.sum < 1 << 125 }
+  claim every detail in kept.items() { -(1 << 125) <= detail.difference < 1 << 125 }
+  claim 0 <= kept.discarded_weight.units() < 1 << 253
+
+  prove blocks.sum(block => weight_of(block.sum, block.level)) >= 0
+  prove kept.items().sum(detail => detail.weight.units()) >= 0
+  prove kept.discarded.sum(detail => detail.weight.units()) >= 0
+  prove kept.seen().sum(detail => detail.weight.units())
+    == kept.items().sum(detail => detail.weight.units())
+      + kept.discarded.sum(detail => detail.weight.units())
+  prove kept.discarded_weight.units() <= size * most_per_value()
+}

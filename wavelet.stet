@@ -6,7 +6,7 @@ import ./block {
   Block, contrast, first_blocks_are_possible, is_possible_sum, join, one_per_level,
   only_last_may_pair, reach,
 }
-import ./contents
+import ./contents { Contents }
 import ./envelope
 import ./estimate
 import ./fraction { units_in_one }
@@ -350,6 +350,15 @@ pub fn Synopsis.squared_error(self) -> Fraction {
   @kept.discarded_weight
 }
 
+// All that a synopsis's answers depend on, now or after more adds.
+internal spec fn Synopsis.contents(self) -> Contents {
+  Contents { size: @size, blocks: @blocks, kept: @kept }
+}
+
+internal spec fn Synopsis.matches(self, other: Synopsis) -> Bool {
+  @contents().matches(other.contents())
+}
+
 // Returns the bytes to store, in the format that FORMAT.md describes. They depend only on the
 // budget and the values.
 pub fn Synopsis.save(self) -> List<u8> {
@@ -369,4 +378,13 @@ pub fn Synopsis.restore(bytes: [u8]) -> Synopsis fails Refusal {
   numbers = varints.decode(envelope.open(bytes)) else fail :damaged
   saved = contents.read(numbers) else fail :damaged
   Synopsis { size: saved.size, blocks: saved.blocks, kept: saved.kept, values: proof_only([]) }
+}
+
+// Every synopsis's save is accepted, and gives back all that its answers depend on.
+internal proof fn save_is_restored(synopsis: Synopsis) {
+  claim Synopsis.restore(synopsis.save()).matches(synopsis)
+
+  numbers = contents.write(synopsis.size, synopsis.blocks, synopsis.kept)
+  prove contents.is_written(numbers, synopsis.contents())
+  prove varints.are_encoded(numbers, varints.encode(numbers))
 }
