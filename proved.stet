@@ -1,7 +1,24 @@
 // Rules about saving and restoring that compare several calls. Importers don't need this file.
 
 import ./envelope
+import ./matching { settle_alike }
 import ./wavelet { Synopsis }
+
+// Two synopses that match still do once the same value is added to each.
+pub fn add_to_both(edit a: Synopsis, edit b: Synopsis, value: Int) {
+  claim if (old a).matches(old b) { a.matches(b) }
+
+  a.add(value)
+  b.add(value)
+  proof if (old a).matches(old b) {
+    settle_alike(
+      (old a).with_unpaired(value),
+      (old b).with_unpaired(value),
+      a.contents(),
+      b.contents(),
+    )
+  }
+}
 
 // A save that's cut short, or has bytes after its end, is refused.
 pub fn refuses_another_length(synopsis: Synopsis, bytes: [u8]) -> Bool {

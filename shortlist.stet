@@ -78,6 +78,22 @@ pub spec fn Shortlist.matches(self, other: Shortlist) -> Bool {
     and is_permutation(@items(), other.items())
 }
 
+// Whether this is what an offer makes of an earlier shortlist. Unlike `follows`, it leaves no
+// choice.
+pub spec fn Shortlist.results_from(self, before: Shortlist, offered: Detail) -> Bool {
+  if offered.difference == 0 { return @matches(before) }
+  if @budget != before.budget { return false }
+
+  candidates = before.items() + [offered]
+  if candidates.size <= @budget {
+    return is_permutation(@items(), candidates) and @discarded_weight == before.discarded_weight
+  }
+
+  lost = @discarded.last() else return false
+  is_permutation(@items() + [lost], candidates)
+    and @discarded_weight.units() == before.discarded_weight.units() + lost.weight.units()
+}
+
 pub fn Shortlist.new(budget: Budget) -> Shortlist {
   Shortlist {
     budget,
@@ -137,6 +153,7 @@ internal fn Shortlist.offer(edit self, detail: Detail) {
 
   claim @accounts_for(detail.middle, detail.difference)
   claim @follows(old self, detail)
+  claim @results_from(old self, detail)
 
   // No detail goes unaccounted for.
   claim if detail.difference == 0 {
@@ -182,9 +199,12 @@ pub fn Shortlist.difference_at(self, middle: Int) -> i128? { @differences.get(mi
 pub fn Shortlist.heaviest_first(self) -> List<Detail> {
   claim is_permutation(result, @items())
   claim every i in 1..result.size { result[i - 1].weight >= result[i].weight }
+  claim every i in 1..result.size { ranks_below(result[i], result[i - 1]) }
 
   var details = copy @details.unordered()
   details.sort_with((a, b) => ranks_below(b, a))
+  prove every middle: Int { details.count(detail => detail.middle == middle) <= 1 }
+  proof middles_differ(details)
   details
 }
 
@@ -219,5 +239,53 @@ proof fn middles_differ(details: [Detail]) {
     prove details[j..][0].middle == middle
     prove details[j..].count(detail => detail.middle == middle) >= 1
     prove details[..j].count(detail => detail.middle == middle) == 0
+  }
+}
+
+pub proof fn same_differences(a: Shortlist, b: Shortlist, middle: Int) {
+  require a.matches(b)
+  claim a.difference_or_zero(middle) == b.difference_or_zero(middle)
+
+  prove a.items().count(detail => detail.middle == middle)
+    == b.items().count(detail => detail.middle == middle)
+
+  if a.has(middle) {
+    prove a.items().count(detail => detail.middle == middle) == 1
+    prove any detail in a.items() { detail.middle == middle and b.items().has(detail) }
+  }
+}
+
+pub proof fn same_lists(a: Shortlist, b: Shortlist) {
+  require a.matches(b)
+
+  claim a.heaviest_first() == b.heaviest_first() by {
+    prove a.heaviest_first().sorted((x, y) => ranks_below(y, x))
+    permutation_sorted(a.heaviest_first(), b.heaviest_first(), (x, y) => ranks_below(y, x))
+  }
+
+  claim a.earliest_first() == b.earliest_first() by {
+    permutation_sorted(a.earliest_first(), b.earliest_first(), (x, y) => x.middle < y.middle)
+  }
+}
+
+// Each discards the detail that ranks below all the rest, and there's only one of those.
+pub proof fn same_offer_matches(
+  a: Shortlist,
+  b: Shortlist,
+  after_a: Shortlist,
+  after_b: Shortlist,
+  offered: Detail,
+) {
+  require a.matches(b), after_a.results_from(a, offered), after_b.results_from(b, offered)
+  claim after_a.matches(after_b)
+
+  prove is_permutation(a.items() + [offered], b.items() + [offered])
+
+  if offered.difference != 0 and a.items().size >= a.budget {
+    lost_a = after_a.discarded[after_a.discarded.size - 1]
+    lost_b = after_b.discarded[after_b.discarded.size - 1]
+    prove is_permutation(after_a.items() + [lost_a], after_b.items() + [lost_b])
+    prove (after_b.items() + [lost_b]).has(lost_a) and (after_a.items() + [lost_a]).has(lost_b)
+    prove lost_a == lost_b
   }
 }

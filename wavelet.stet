@@ -11,9 +11,10 @@ import ./envelope
 import ./estimate
 import ./fraction { units_in_one }
 import ./loss { error_is_discarded_weight, no_miss_exceeds_the_sum, square, squared_misses }
+import ./matching { Trail, is_step, same_estimates, settles }
 import ./rebuilt { lossless_blocks_are_exact, rebuild, sum_in_units, whole_blocks_are_exact }
 import ./recorded { is_faithful, joining_is_faithful, new_value_is_faithful }
-import ./shortlist { Shortlist }
+import ./shortlist { Shortlist, same_lists }
 import ./sound { is_sound, joining_is_sound, new_value_is_sound, pair_can_be_joined }
 import ./varints
 
@@ -94,6 +95,7 @@ pub fn Synopsis.budget(self) -> Budget {
 pub fn Synopsis.add(edit self, value: Int) {
   claim @values == old @values + [value] and @kept.budget == old @kept.budget
   claim @size == old @size + 1
+  claim settles((old self).with_unpaired(value), @contents())
   claim @estimates().sum() == (old self).estimates().sum() + value * units_in_one
   claim never panics except [series_is_full]
   claim before series_is_full() { old @size == Int.max_value() }
@@ -108,15 +110,19 @@ pub fn Synopsis.add(edit self, value: Int) {
   @values = proof_only(@values + [value])
   @blocks.push(single)
   @size += 1
+  spec unpaired = (old self).with_unpaired(value)
+  spec var trail = Trail { stages: [unpaired] }
   while has_pair(@blocks) {
     invariant is_sound(@blocks, @kept, @size) and only_last_may_pair(@blocks)
     invariant if @values.size == @size { is_faithful(@blocks, @kept, @values) }
     invariant @blocks.sum(waiting => waiting.sum)
       == (old @blocks).sum(waiting => waiting.sum) + value
     invariant @kept.budget == old @kept.budget
+    invariant trail.leads(unpaired, Contents { size: @size, blocks: @blocks, kept: @kept })
     decreases @blocks.size
 
     join_pair(edit @blocks, edit @kept, @values)
+    spec trail.stages += [Contents { size: @size, blocks: @blocks, kept: @kept }]
   }
 }
 
@@ -138,6 +144,10 @@ fn join_pair(edit blocks: List<Block>, edit kept: Shortlist, values: ProofOnly<L
   claim blocks.size == old blocks.size - 1 and kept.budget == old kept.budget
   claim only_last_may_pair(blocks) and is_sound(blocks, kept, size)
   claim blocks.sum(waiting => waiting.sum) == (old blocks).sum(waiting => waiting.sum)
+  claim is_step(
+    Contents { size, blocks: old blocks, kept: old kept },
+    Contents { size, blocks, kept },
+  )
   claim if is_faithful(old blocks, old kept, values) { is_faithful(blocks, kept, values) }
   claim never panics
 
@@ -355,6 +365,14 @@ internal spec fn Synopsis.contents(self) -> Contents {
   Contents { size: @size, blocks: @blocks, kept: @kept }
 }
 
+// The contents just after a value has become a block of its own.
+internal spec fn Synopsis.with_unpaired(self, value: Int) -> Contents {
+  require Int.min_value() <= value <= Int.max_value() and @size < Int.max_value()
+
+  blocks = @blocks + [Block { start: @size, level: 0, sum: value }]
+  Contents { size: @size + 1, blocks, kept: @kept }
+}
+
 internal spec fn Synopsis.matches(self, other: Synopsis) -> Bool {
   @contents().matches(other.contents())
 }
@@ -387,4 +405,23 @@ internal proof fn save_is_restored(synopsis: Synopsis) {
   numbers = contents.write(synopsis.size, synopsis.blocks, synopsis.kept)
   prove contents.is_written(numbers, synopsis.contents())
   prove varints.are_encoded(numbers, varints.encode(numbers))
+}
+
+internal proof fn matches_answer_alike(a: Synopsis, b: Synopsis) {
+  require a.matches(b)
+
+  claim a.budget() == b.budget() and a.size == b.size and a.total() == b.total()
+  claim a.squared_error() == b.squared_error() and a.details() == b.details()
+  claim every index: Int { a.value_at(index) == b.value_at(index) }
+  claim every start: Int {
+    every end: Int { a.range_sum(start, end) == b.range_sum(start, end) }
+  }
+
+  claim every count: SpanCount { a.overview(count) == b.overview(count) }
+  claim a.save() == b.save()
+
+  same_estimates(a.blocks, a.kept, b.kept)
+  same_lists(a.kept, b.kept)
+  prove a.estimates() == b.estimates()
+  prove contents.write(a.size, a.blocks, a.kept) == contents.write(b.size, b.blocks, b.kept)
 }
