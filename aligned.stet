@@ -31,8 +31,3 @@ pub proof fn aligned_middle_is_wide(middle: Int, level: Int) {
   require is_aligned(middle, level), 0 < middle <= Int.max_value()
   claim level_at(middle) > level
 }
-
-pub proof fn run_starts_in_series(middle: Int) {
-  require 0 < middle <= Int.max_value()
-  claim 1 << (level_at(middle) - 1) <= middle
-}

@@ -116,14 +116,6 @@ pub proof fn first_blocks_are_possible(blocks: [Block], end: Int, count: Int) {
   if count > 0 { first_blocks_are_possible(blocks, end, count - 1) }
 }
 
-pub proof fn first_blocks_sum(blocks: [Block], values: [Int], count: Int) {
-  require covers(blocks, values, values.size), 0 <= count <= blocks.size
-  claim 0 <= reach(blocks, count) <= values.size
-  claim blocks[..count].sum(block => block.sum) == values[..reach(blocks, count)].sum()
-
-  if count > 0 { first_blocks_sum(blocks, values, count - 1) }
-}
-
 // Whether each block is smaller than all that come before it.
 pub spec fn one_per_level(blocks: [Block]) -> Bool {
   every i in 1..blocks.size { blocks[i - 1].level > blocks[i].level }

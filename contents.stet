@@ -1,10 +1,8 @@
 // Turns what a synopsis holds into the numbers that are saved, and back. FORMAT.md says what each
 // number means.
 
-import ./aligned {
-  aligned_middle_is_wide, is_aligned, level_at, next_run_is_aligned, run_starts_in_series,
-}
-import ./block { Block, Detail, is_in_order, lines_up, one_per_level, reach, weigh, weight_of }
+import ./aligned { aligned_middle_is_wide, is_aligned, next_run_is_aligned }
+import ./block { Block, Detail, is_in_order, lines_up, one_per_level, reach, weigh }
 import ./energy { energy, most_per_value }
 import ./fraction { Fraction, product, units_in_one }
 import ./shortlist { Shortlist }
@@ -65,13 +63,8 @@ internal fn write(size: Int, blocks: [Block], kept: Shortlist) -> List<i128> {
 
   // The heap's own order depends on when the synopsis was last restored.
   details = kept.earliest_first()
-  spec head = numbers
-  prove starts_with_sums(head[sums_at..], blocks) and head.size == sums_at + blocks.size
   proof if is_sound(blocks, kept, size) { parts_are_small(blocks, kept, size) }
-  for index, detail in details {
-    invariant head.is_prefix_of(numbers) and are_pairs(numbers[head.size..], details[..index])
-    invariant if is_sound(blocks, kept, size) { numbers.all(number => varints.fits(number)) }
-
+  for detail in details {
     numbers.push(detail.middle)
     numbers.push(detail.difference)
   }
@@ -119,12 +112,6 @@ internal fn read(numbers: [i128]) -> Contents? {
   prove every original: Contents {
     if is_written(numbers, original) {
       is_permutation(details, original.kept.items()) and error == original.kept.discarded_weight
-    }
-  }
-
-  prove every original: Contents {
-    if is_written(numbers, original) {
-      energy(blocks, details) + error.units() <= size * most_per_value()
     }
   }
 
@@ -195,7 +182,6 @@ fn read_blocks(size: Int, numbers: [i128]) -> List<Block>? {
   while start < size {
     invariant 0 <= start <= size and blocks.size <= numbers.size
     invariant lines_up(blocks, start) and one_per_level(blocks)
-    invariant every block in blocks { block.is_possible() and is_bit_of(block, size) }
     invariant every original: List<Block> {
       if are_blocks_of(numbers, size, original) {
         blocks.is_prefix_of(original) and start == reach(original, blocks.size)
@@ -222,10 +208,7 @@ fn read_blocks(size: Int, numbers: [i128]) -> List<Block>? {
 
     width = i128(block.width())
     if not (width * Int.min_value() <= block.sum <= width * Int.max_value()) { return none }
-    prove 1 << block.level <= size - start < 2 << block.level
     proof if blocks.last() is some(previous) {
-      prove is_bit_of(previous, size) and previous.level > block.level
-      next_run_is_aligned(previous.start, previous.level, block.level)
       next_run_is_aligned(previous.start, previous.level, block.level + 1)
     }
 
@@ -258,12 +241,9 @@ fn read_details(size: Int, numbers: [i128]) -> List<Detail>? {
   if numbers.size % 2 != 0 { return none }
   var details = List<Detail>()
   for index in 0..numbers.size / 2 {
-    invariant is_in_order(details)
     invariant every original: List<Detail> {
       if are_details_of(numbers, size, original) { details == original[..index] }
     }
-
-    invariant every detail in details { detail.is_possible(size) and detail.difference != 0 }
 
     detail = try read_detail(size, try Int.of(numbers[2 * index]), numbers[2 * index + 1])
     if details.last() is some(previous) and previous.middle >= detail.middle { return none }
@@ -287,7 +267,6 @@ fn read_detail(size: Int, middle: Int, difference: i128) -> Detail? {
   claim never panics
 
   if not (0 < middle < size) { return none }
-  proof run_starts_in_series(middle)
   level = middle.trailing_zeros() + 1
   half = 1 << (level - 1)
   if half > size - middle { return none }

@@ -14,11 +14,6 @@ pub spec fn energy(blocks: [Block], details: [Detail]) -> Int {
     + details.sum(detail => detail.weight.units())
 }
 
-pub proof fn a_value_adds_little(value: Int) {
-  require Int.min_value() <= value <= Int.max_value()
-  claim weight_of(value, 0) <= most_per_value()
-}
-
 pub proof fn pairing_adds_nothing(left: Int, right: Int, level: Int) {
   require 0 <= level < 62
   claim weight_of(left, level) + weight_of(right, level)

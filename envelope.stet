@@ -63,15 +63,6 @@ internal fn open(bytes: [u8]) -> [u8] fails Refusal {
   bytes[contents_at..end]
 }
 
-internal proof fn length_is_fixed(sealed: [u8], other: [u8]) {
-  require is_sealed(sealed), other.size != sealed.size
-  require other.is_prefix_of(sealed) or sealed.is_prefix_of(other)
-
-  claim not is_sealed(other)
-
-  if other.size >= 13 { prove other[5..13] == sealed[5..13] }
-}
-
 internal proof fn change_shows(sealed: [u8], at: Int, byte: u8) {
   require is_sealed(sealed), 0 <= at < sealed.size, byte != sealed[at]
 
@@ -79,12 +70,5 @@ internal proof fn change_shows(sealed: [u8], at: Int, byte: u8) {
   claim not is_sealed(changed)
 
   end = sealed.size - 4
-  if at < end {
-    crc.crc32_shows_change(0, sealed[..end], at, byte)
-    prove changed[..end] == sealed[..end].with_item_at(at, byte)
-    prove changed[end..] == sealed[end..]
-  } else {
-    prove changed[..end] == sealed[..end]
-    prove big_endian(changed[end..]) != big_endian(sealed[end..])
-  }
+  if at < end { crc.crc32_shows_change(0, sealed[..end], at, byte) }
 }

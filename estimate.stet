@@ -1,7 +1,7 @@
 // Works out sums from what a synopsis has kept.
 
 import ./aligned { is_aligned, middle_tells_its_level }
-import ./block { Block, can_be_shared, first_blocks_are_possible, per_value, reach, share_of }
+import ./block { Block, first_blocks_are_possible, per_value, reach, share_of }
 import ./fraction { Fraction, product, units_in_one }
 import ./rebuilt {
   excess, rebuild, rebuild_block, starts_with_first_blocks, sum_of_prefix, whole_blocks_are_exact,
@@ -71,20 +71,15 @@ fn sum_inside(block: Block, kept: Shortlist, position: Int) -> Fraction {
   proof product_is_bounded(share_of(block.sum, block.level), position - block.start)
   var start = block.start, level = block.level
   while level > 0 {
-    invariant 0 <= level <= 62
-      and block.start <= start <= position < start + (1 << level) <= Int.max_value()
     invariant sum.units() + excess(kept, start, level, position - start) == wanted
-    invariant is_aligned(start, level)
     invariant is_within(sum.units(), (63 - level) * (1 << 189))
 
     decreases level
 
     half = 1 << (level - 1)
     middle = start + half
-    prove 1 << level == 2 * half
     proof middle_tells_its_level(start, level)
     proof kept_difference_fits(kept, Int.max_value(), middle)
-    prove can_be_shared(kept.difference_or_zero(middle), level)
     share = per_value(kept.difference_at(middle) else 0, level)
     prove share == share_of(kept.difference_or_zero(middle), level)
 

@@ -61,15 +61,6 @@ proof fn steps_match(a: Contents, b: Contents, after_a: Contents, after_b: Conte
   require a.matches(b), is_step(a, after_a), is_step(b, after_b)
   claim after_a.matches(after_b)
 
-  last = a.blocks.size - 2
-  (left, right) = (a.blocks[last], a.blocks[last + 1])
-  prove after_a.blocks == after_b.blocks
-  prove every one: Detail {
-    every other: Detail {
-      if one.contrasts(left, right) and other.contrasts(left, right) { one == other }
-    }
-  }
-
   prove every detail: Detail {
     if after_a.kept.results_from(a.kept, detail) and after_b.kept.results_from(b.kept, detail) {
       after_a.kept.matches(after_b.kept)
@@ -104,9 +95,6 @@ internal proof fn settle_alike(a: Contents, b: Contents, end_a: Contents, end_b:
     // Where the shorter trail ends, the other has no pair to join either.
     last = min(one.stages.size, other.stages.size) - 1
     stages_match(one.stages, other.stages, last)
-    prove one_per_level(one.stages[last].blocks) and one_per_level(other.stages[last].blocks)
-    prove if last + 1 < one.stages.size { is_step(one.stages[last], one.stages[last + 1]) }
-    prove if last + 1 < other.stages.size { is_step(other.stages[last], other.stages[last + 1]) }
     prove one.stages.size == other.stages.size
   }
 }

@@ -29,7 +29,6 @@ pub fn refuses_another_length(synopsis: Synopsis, bytes: [u8]) -> Bool {
     return true
   }
 
-  proof envelope.length_is_fixed(saved, bytes)
   is_refused(bytes)
 }
 

@@ -1,7 +1,7 @@
 // Says what a synopsis remembers about its series. This file is only for proofs.
 
 import ./block {
-  Block, Detail, covers, is_join, joining_keeps_line, lines_up, reach, weight_of, weight_within,
+  Block, Detail, covers, is_join, joining_keeps_line, lines_up, weight_of, weight_within,
 }
 import ./shortlist { Shortlist }
 
@@ -26,8 +26,6 @@ pub proof fn new_value_is_faithful(blocks: [Block], kept: Shortlist, values: [In
   }
 
   prove lines_up(blocks + [single], longer.size)
-  prove every block in blocks + [single] { block.summarizes(longer) }
-  prove every detail in kept.seen() { detail.describes(longer) }
 }
 
 pub proof fn joining_is_faithful(

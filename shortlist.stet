@@ -204,7 +204,6 @@ pub fn Shortlist.heaviest_first(self) -> List<Detail> {
   var details = copy @details.unordered()
   details.sort_with((a, b) => ranks_below(b, a))
   prove every middle: Int { details.count(detail => detail.middle == middle) <= 1 }
-  proof middles_differ(details)
   details
 }
 
@@ -215,7 +214,6 @@ pub fn Shortlist.earliest_first(self) -> List<Detail> {
   var details = copy @details.unordered()
   details.sort_by_int(detail => detail.middle)
   prove every middle: Int { details.count(detail => detail.middle == middle) <= 1 }
-  proof middles_differ(details)
   details
 }
 
@@ -224,42 +222,18 @@ fn ranks_below(a: Detail, b: Detail) -> Bool {
   a.weight < b.weight or (a.weight == b.weight and a.middle > b.middle)
 }
 
-proof fn middles_differ(details: [Detail]) {
-  require every middle: Int { details.count(detail => detail.middle == middle) <= 1 }
-  claim every j in 0..details.size {
-    every i in 0..j { details[i].middle != details[j].middle }
-  }
-
-  prove every j in 0..details.size {
-    every i in 0..j { details[i].middle != details[j].middle }
-  } by {
-    middle = details[j].middle
-    prove details == details[..j] + details[j..]
-    prove details.count(detail => detail.middle == middle) <= 1
-    prove details[j..][0].middle == middle
-    prove details[j..].count(detail => detail.middle == middle) >= 1
-    prove details[..j].count(detail => detail.middle == middle) == 0
-  }
-}
-
 pub proof fn same_differences(a: Shortlist, b: Shortlist, middle: Int) {
   require a.matches(b)
   claim a.difference_or_zero(middle) == b.difference_or_zero(middle)
 
   prove a.items().count(detail => detail.middle == middle)
     == b.items().count(detail => detail.middle == middle)
-
-  if a.has(middle) {
-    prove a.items().count(detail => detail.middle == middle) == 1
-    prove any detail in a.items() { detail.middle == middle and b.items().has(detail) }
-  }
 }
 
 pub proof fn same_lists(a: Shortlist, b: Shortlist) {
   require a.matches(b)
 
   claim a.heaviest_first() == b.heaviest_first() by {
-    prove a.heaviest_first().sorted((x, y) => ranks_below(y, x))
     permutation_sorted(a.heaviest_first(), b.heaviest_first(), (x, y) => ranks_below(y, x))
   }
 
@@ -285,7 +259,6 @@ pub proof fn same_offer_matches(
     lost_a = after_a.discarded[after_a.discarded.size - 1]
     lost_b = after_b.discarded[after_b.discarded.size - 1]
     prove is_permutation(after_a.items() + [lost_a], after_b.items() + [lost_b])
-    prove (after_b.items() + [lost_b]).has(lost_a) and (after_a.items() + [lost_a]).has(lost_b)
     prove lost_a == lost_b
   }
 }

@@ -3,9 +3,9 @@
 
 import ./aligned { is_aligned, level_at, middle_tells_its_level, next_run_is_aligned }
 import ./block {
-  Block, Detail, is_join, joining_keeps_line, lines_up, only_last_may_pair, reach, weight_of,
+  Block, Detail, is_join, joining_keeps_line, lines_up, only_last_may_pair, weight_of,
 }
-import ./energy { a_value_adds_little, energy, most_per_value, pairing_adds_nothing }
+import ./energy { energy, most_per_value, pairing_adds_nothing }
 import ./shortlist { Shortlist }
 
 pub spec fn is_sound(blocks: [Block], kept: Shortlist, size: Int) -> Bool {
@@ -25,10 +25,6 @@ pub proof fn new_value_is_sound(blocks: [Block], kept: Shortlist, single: Block)
   require single.level == 0, Int.min_value() <= single.sum <= Int.max_value()
 
   claim is_sound(blocks + [single], kept, single.start + 1)
-
-  a_value_adds_little(single.sum)
-  prove is_aligned(single.start, 0)
-  prove lines_up(blocks + [single], single.start + 1)
 }
 
 // The last two blocks can be joined, and their detail has a place and a weight that fit.
@@ -51,15 +47,10 @@ pub proof fn pair_can_be_joined(
       + weight_of(left.sum - right.sum, left.level + 1)
     <= 1 << 253
 
-  blocks = rest + [left, right]
-  prove blocks[rest.size] == left and blocks[rest.size + 1] == right
-  prove left.start == reach(blocks, rest.size) and right.start == reach(blocks, rest.size + 1)
   if rest.last() is some(previous) {
-    prove previous == blocks[rest.size - 1] and previous.level > left.level
     next_run_is_aligned(previous.start, previous.level, left.level + 1)
   }
 
-  prove is_aligned(left.start, left.level + 1)
   middle_tells_its_level(left.start, left.level + 1)
   pairing_adds_nothing(left.sum, right.sum, left.level)
   prove rest.sum(block => weight_of(block.sum, block.level)) >= 0
@@ -101,7 +92,6 @@ pub proof fn kept_difference_fits(kept: Shortlist, size: Int, middle: Int) {
   claim -most <= kept.difference_or_zero(middle) <= most
 
   if kept.has(middle) {
-    prove kept.items().count(detail => detail.middle == middle) == 1
     prove any detail in kept.items() { detail.middle == middle }
   }
 }
@@ -117,8 +107,5 @@ pub proof fn parts_are_small(blocks: [Block], kept: Shortlist, size: Int) {
   prove blocks.sum(block => weight_of(block.sum, block.level)) >= 0
   prove kept.items().sum(detail => detail.weight.units()) >= 0
   prove kept.discarded.sum(detail => detail.weight.units()) >= 0
-  prove kept.seen().sum(detail => detail.weight.units())
-    == kept.items().sum(detail => detail.weight.units())
-      + kept.discarded.sum(detail => detail.weight.units())
   prove kept.discarded_weight.units() <= size * most_per_value()
 }

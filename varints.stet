@@ -23,11 +23,7 @@ internal fn encode(numbers: [i128]) -> List<u8> {
   claim result == encodings(numbers)
 
   var out = List<u8>()
-  for index, number in numbers {
-    invariant out == encodings(numbers[..index])
-
-    put(edit out, number)
-  }
+  for number in numbers { put(edit out, number) }
 
   out
 }
@@ -59,7 +55,6 @@ internal fn decode(bytes: [u8]) -> List<i128>? {
 
   var numbers = List<i128>(), at = 0
   while at < bytes.size {
-    invariant 0 <= at <= bytes.size
     invariant every original: List<i128> {
       if are_encoded(original, bytes) {
         numbers.is_prefix_of(original) and bytes[at..] == encodings(original[numbers.size..])
@@ -105,9 +100,6 @@ fn first_number(bytes: [u8]) -> (i128, Int)? {
   }
 
   last = try bytes.first_items(max_size).find_where(byte => byte < 128)
-  prove every number: i128 {
-    if bytes.starts_with(encoding(number)) { bytes[..last + 1] == encoding(number) }
-  }
 
   var value = i128(bytes[last]) - if bytes[last] < 64 { 0 } else { 128 }
   for at in reverse 0..last {

@@ -2,10 +2,7 @@
 
 pub module
 
-import ./block {
-  Block, contrast, first_blocks_are_possible, is_possible_sum, join, one_per_level,
-  only_last_may_pair, reach,
-}
+import ./block { Block, contrast, is_possible_sum, join, one_per_level, only_last_may_pair, reach }
 import ./contents { Contents }
 import ./envelope
 import ./estimate
@@ -117,7 +114,6 @@ pub fn Synopsis.add(edit self, value: Int) {
     invariant if @values.size == @size { is_faithful(@blocks, @kept, @values) }
     invariant @blocks.sum(waiting => waiting.sum)
       == (old @blocks).sum(waiting => waiting.sum) + value
-    invariant @kept.budget == old @kept.budget
     invariant trail.leads(unpaired, Contents { size: @size, blocks: @blocks, kept: @kept })
     decreases @blocks.size
 
@@ -153,14 +149,12 @@ fn join_pair(edit blocks: List<Block>, edit kept: Shortlist, values: ProofOnly<L
 
   (left, right) = (blocks[blocks.size - 2], blocks[blocks.size - 1])
   spec rest = blocks[..blocks.size - 2]
-  prove blocks == rest + [left, right]
   proof pair_can_be_joined(rest, left, right, kept, size)
   (joined, detail) = (join(left, right), contrast(left, right))
   kept.offer(detail)
   blocks.truncate(blocks.size - 2)
   blocks.push(joined)
 
-  prove blocks == rest + [joined]
   proof joining_is_sound(rest, left, right, joined, old kept, kept, detail, size)
   proof if is_faithful(old blocks, old kept, values) {
     joining_is_faithful(rest, left, right, joined, old kept, kept, detail, values)
@@ -188,8 +182,6 @@ pub fn Synopsis.total(self) -> i128 {
   prove every count in 0..=@blocks.size {
     is_possible_sum(@blocks[..count].sum(waiting => waiting.sum), reach(@blocks, count))
       and 0 <= reach(@blocks, count) <= @size
-  } by {
-    first_blocks_are_possible(@blocks, @size, count)
   }
 
   @blocks.sum(waiting => waiting.sum)
@@ -401,10 +393,6 @@ pub fn Synopsis.restore(bytes: [u8]) -> Synopsis fails Refusal {
 // Every synopsis's save is accepted, and gives back all that its answers depend on.
 internal proof fn save_is_restored(synopsis: Synopsis) {
   claim Synopsis.restore(synopsis.save()).matches(synopsis)
-
-  numbers = contents.write(synopsis.size, synopsis.blocks, synopsis.kept)
-  prove contents.is_written(numbers, synopsis.contents())
-  prove varints.are_encoded(numbers, varints.encode(numbers))
 }
 
 internal proof fn matches_answer_alike(a: Synopsis, b: Synopsis) {
