@@ -20,6 +20,15 @@ fn main() {
   for span in synopsis.overview(2) {
     Console.print("{span.start}..{span.end}: {span.mean().to_fixed(1)}")  // 0..2: 8.0, then 2..5: 9.7
   }
+
+  saved = synopsis.save()  // 28 bytes, for you to store or send
+  var restored = Synopsis.restore(saved) catch refusal {
+    Log.line("can't carry on: {refusal}")
+    return
+  }
+
+  restored.add_all([20, 1, 1])
+  Console.print("{restored.squared_error()}")  // 18.75, over all eight values
 }
 ```
 
@@ -37,8 +46,25 @@ demo/main.stet is a longer example, which keeps 64 details of a day's 86,400 met
 | `overview(count)` | Divides the series into `count` nearly equal spans, or one for each value if it's too short. Each has `start`, `end`, `sum` and `mean()`, which is the float nearest to the sum divided by the width. |
 | `squared_error()` | The sum of (value - estimate)² over the series. No estimate of a value is off by more than its square root. |
 | `details()` | The details that are kept, heaviest first. Each has `start`, `middle`, `end`, `difference` and `weight`. |
+| `save()` | The synopsis as bytes, which you store yourself. |
+| `Synopsis.restore(bytes)` | The synopsis that was saved, ready for more values. It fails with a `Refusal` if the bytes are bad. |
 
 Estimates and errors are `Fraction`s, which are never rounded. A Fraction prints all of its decimal places, compares with `<` and `==`, and has `to_float()`, `round()`, `to_int()`, `plus`, `minus` and `Fraction.of(whole)`. To summarize fractional readings, scale them to whole numbers first.
+
+## Saving and restoring
+A restored synopsis gives the answers that the original would, then and after more adds, and its squared error still covers the whole series. The same budget and values always give the same bytes. [FORMAT.md](FORMAT.md) describes them, and later releases will open them.
+
+A save takes at most 1,300 bytes, plus 32 for each detail that's kept. For up to ten million values from 0 to 10,000, it takes at most 300, plus 10 for each. The time depends on the details and not on the series' length: with 1,000 details, saving took about 25 µs and restoring about 30 µs, for two thousand values or a hundred million.
+
+A `Refusal` prints as a sentence, and is one of these:
+
+| Refusal | Meaning |
+|-|-|
+| `:not_a_synopsis` | The bytes don't begin with the mark of a saved synopsis. |
+| `:unknown_version(version)` | This release doesn't know their format's version. |
+| `:damaged` | They were cut short, added to or changed, or they hold what no synopsis could. FORMAT.md lists the checks. |
+
+**False contents may be accepted.** The checksum catches accidents, but a faulty or dishonest writer can put a good one on false numbers, and those can't always be told from true ones. Such a synopsis gives false answers, such as a wrong error, or a value of 2.5 with an error of 0. It still can't crash or hang your program, and you can still add to it, save it and restore it.
 
 ## How it works
 Neighboring values are paired into a sum and a difference, then neighboring sums are paired, and so on. At most one sum waits for a partner at each scale, so a series of 13 values is held as blocks of 8, 4 and 1, with no padding. Each difference is a *detail*, whose *weight* is its square divided by the number of values that it spans. That's just what losing it adds to the squared error, so the lightest are discarded first. A difference of 0 costs nothing.
@@ -46,7 +72,7 @@ Neighboring values are paired into a sum and a difference, then neighboring sums
 Memory grows with the details that are kept, and by at most 63 sums. Adding a value takes O(log budget) time on average, and an estimate takes O(log size). On 100 million noisy values with a budget of 1,000, an add took about 17 ns and an estimate about 250 ns. An add took 65 ns when the swings kept growing, so that new details kept pushing out old ones.
 
 ## What's proved
-These hold for every series, length and budget.
+These hold for every series, length and budget. "Saved and restored synopses", below, says how far they cover one that was restored.
 - `total()`, and `range_sum` over the whole series, are the exact sum of the values.
 - When the squared error is 0, every value and every range sum comes back exactly. A budget of `size - 1` is always enough for that.
 - Whatever was discarded, `value_at` gives just what the inverse Haar transform makes from the blocks' sums and the details that are kept. A range's sum, or a span's, is the sum of those estimates.
@@ -61,7 +87,18 @@ These hold for every series, length and budget.
 - A Fraction's `of`, `plus`, `minus`, `to_int` and comparisons are exact, and `round` gives the nearest whole number, with a half going to the even one. `plus`, `minus` and `round` answer whenever a Fraction can hold the answer, which is from -2^191 to just under 2^191.
 - `Fraction.of` and `to_int` never panic, and nor does writing a Fraction as text, short of running out of stack.
 
-The claims are in wavelet.stet and fraction.stet. rebuilt.stet defines the estimates that they refer to, and loss.stet defines the error.
+### Saved and restored synopses
+- Every synopsis can be saved, and its save is accepted. That includes one that came from false contents.
+- The restored synopsis has the same budget, size, total, estimates, range sums, overviews, details, squared error and save as the original. That stays so each time that `add` gives both the same value. So **all that's proved above carries over to a synopsis restored from a true save**, however often that's done. It follows from these claims one step at a time. No single claim compares a restored synopsis with the values from before its save, since it doesn't have them.
+- A save that's cut short, has bytes after its end or has one byte changed is refused.
+- `restore` ends and doesn't panic, whatever the bytes, short of running out of memory.
+- **Whatever bytes a synopsis came from,** even false ones, the claims above that don't mention the series' values still hold:
+  - Its methods end and don't panic, within the same limits.
+  - Its estimates, range sums, overviews and total agree with each other, and each value that's added changes the total by just that much.
+  - It has no more details than its budget, and its error isn't negative, and is 0 while there's room. No detail is repeated or 0, and each has a place in the series. Each sum and difference is within what that many Ints can reach.
+  - No detail that it discards after the restore outweighs one that it keeps, and the error grows by just their weight.
+
+The claims are in wavelet.stet, proved.stet and fraction.stet. rebuilt.stet defines the estimates that they refer to, and loss.stet defines the error. sound.stet says what holds of every synopsis, and recorded.stet what holds of one that has seen its whole series.
 
 ## What's checked at run time
 - That your own arithmetic on Fractions stays within that range of ±2^191. Beyond it, `plus`, `minus` and `round` panic, and don't give a wrong answer.
@@ -69,5 +106,8 @@ The claims are in wavelet.stet and fraction.stet. rebuilt.stet defines the estim
 
 ## What's only tested
 - What a Fraction's text says, and its `to_float()` and a span's `mean()`, including that those two don't panic. All three are tested over a Fraction's whole range, and the mean on spans up to the widest.
+- That a save's bytes are the ones that FORMAT.md describes, and that they stay within the limits on their size.
+- That `add_all` leaves the same save as adding its values one at a time.
+- Which reason a refusal gives, and that a faulty writer's impossible contents are refused. What's proved is that no restored synopsis holds them.
 
-Tests also compare the answers with a slow model that holds the whole series. One script checks the error on ten million values, and another builds the example above as an importer would. The times above were measured by hand, and nothing checks them.
+Tests also compare the answers with a slow model that holds the whole series. One script checks the error and the save on ten million values, and another builds the example above as an importer would. The times above, and that restoring takes memory in proportion to its bytes, were measured by hand, and nothing checks them.
