@@ -24,7 +24,6 @@
 18. Every later release opens today's saves.
 
 ## Other rules
-- Values are whole numbers: any Int.
 - Of two details that weigh the same, the one whose middle comes earlier is kept.
 - Estimates aren't clamped. With a small budget, one can lie outside the range of the values, or even of an Int.
 - In an overview of `count` spans, span `i` starts at `size * i / count`, rounded down. An empty series has no spans.
