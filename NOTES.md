@@ -1,7 +1,12 @@
 # Notes
 
 ## Open questions
-- **Is "a sum or difference that no values could have" judged of each number by itself?** For now it is: each has to be within what that many Ints can reach. Numbers that only contradict each other, such as a pair with a sum of 3 and a difference of 2, count as other false contents, and may be accepted.
+- **Should a budget be allowed to go up once a detail has been discarded?** The ticket allows any change, but for now that one is refused, since it would break rules that the ticket doesn't name. A discarded detail can't come back. Take 9, 7, 3, 6, 20 with a budget of 2, which has an error of 2, and raise it to 3:
+  - It would have an error while it has room (rule 4), so its own save would be refused as damaged (rule 12).
+  - Its save would differ from that of the same values with a budget of 3 (rule 15).
+  - Adding 21 would keep a detail that weighs 0.5, when one that weighs 2 was discarded (rule 3, and SPEC.md).
+
+  So a series that's getting busier can only be given more room while its squared error is still 0. To allow it later, rules 2, 3, 4, 15 and 19 would have to say less, and saves would need a new version.
 
 ## Rules that must always hold
 1. The overall sum is exactly the sum of what I added, whatever my budget is.
@@ -22,13 +27,18 @@
 16. A save takes at most 1,300 bytes, plus 32 for each detail that's kept. For up to ten million values from 0 to 10,000, it takes at most 300, plus 10 for each.
 17. The time that saving and restoring take depends on the details kept, and not on the series' length.
 18. Every later release opens today's saves.
+19. After I lower the budget, my answers and my save, then and after more adds, are those of a synopsis that had the lower budget from the start.
+20. No change of budget alters the size or the total, or makes the package crash or hang.
+21. A change of budget that's refused leaves the synopsis as it was.
+22. The time that a change of budget takes depends on the details kept, and not on the series' length or on how large the budget is.
 
 ## Other rules
 - Of two details that weigh the same, the one whose middle comes earlier is kept.
 - Estimates aren't clamped. With a small budget, one can lie outside the range of the values, or even of an Int.
 - In an overview of `count` spans, span `i` starts at `size * i / count`, rounded down. An empty series has no spans.
 - `Fraction.round` takes a half to the even number. `Fraction.to_int` is none unless the number is whole and fits in an Int.
-- A negative budget, or an overview of fewer than one span, is the caller's mistake: it's refused when the program is built, or else it panics.
+- Starting with a negative budget, or asking for an overview of fewer than one span, is the caller's mistake: it's refused when the program is built, or else it panics.
+- A change to a negative budget gets a refusal that the caller can handle and print. So does a change to a higher one while the squared error is above 0. Any other change takes effect at once.
 - Bytes that don't begin with the whole mark, even empty ones, are refused as not a saved synopsis. An unknown version is refused as that, whatever follows it.
-- A save whose check is in order is still refused as damaged if it holds more details than the budget, a negative error, an error above 0 while the budget has room, a detail that's repeated, is 0 or has no place in a series of that size, or a sum or difference that no values could have.
-- So is one whose details are out of order, or whose error, details and sums together weigh more than any series of that size could.
+- A save whose check is in order is still refused as damaged if it holds more details than the budget, a negative error, an error above 0 while the budget has room, a detail that's repeated, is 0 or has no place in a series of that size, or a sum or difference that no values could have. Each sum and difference is judged by itself, so numbers that only contradict each other may be accepted.
+- A save is also damaged if its details are out of order, or if its error, details and sums together weigh more than any series of that size could.
