@@ -193,6 +193,21 @@ internal fn Shortlist.offer(edit self, detail: Detail) {
   }
 }
 
+// Discards the lightest details until the rest fit in a new budget.
+internal fn Shortlist.set_budget(edit self, budget: Budget) {
+  while @details.size > budget { @discard_lightest() }
+  @budget = budget
+}
+
+// The budget comes down to the details that are left, since a shortlist that has lost one is full.
+fn Shortlist.discard_lightest(edit self) {
+  lightest = @details.pop(ranks_below) else panic("there's a detail to discard")
+  _ = @differences.swap_remove(lightest.middle)
+  @discarded_weight = @discarded_weight.plus(lightest.weight)
+  @discarded = proof_only(@discarded + [lightest])
+  @budget = @details.size
+}
+
 // Returns the difference of the detail that has this middle, if it's kept.
 pub fn Shortlist.difference_at(self, middle: Int) -> i128? { @differences.get(middle) }
 

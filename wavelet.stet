@@ -22,6 +22,18 @@ pub type Refusal = envelope.Refusal
 
 pub type SpanCount = Int where it >= 1
 
+// Why a budget couldn't be changed.
+pub type BudgetRefusal = negative(Int) | already_discarded
+
+pub BudgetRefusal is Shown {
+  fn text(self) -> Text {
+    match self {
+      :negative(budget) => "a budget can't be negative, but this one is {budget}"
+      :already_discarded => "the budget can't be raised, since details have already been discarded"
+    }
+  }
+}
+
 // One part of an overview, with the estimated sum of the values in start..end.
 pub data Span { start: Int, end: Int, sum: Fraction } where 0 <= start < end
 
@@ -86,6 +98,18 @@ pub fn Synopsis.budget(self) -> Budget {
   claim terminates
 
   @kept.budget
+}
+
+// Changes the budget, and leaves the synopsis as if it had had the new one from the start. A lower
+// budget discards the lightest details. A higher one is refused unless the squared error is 0.
+pub fn Synopsis.set_budget(edit self, budget: Int) fails BudgetRefusal {
+  if budget < 0 { fail :negative(budget) }
+
+  // What was discarded can't come back, so the new room could go to lighter details than those. And
+  // until it was filled, a save would be refused as damaged.
+  if budget > @budget() and @squared_error() != Fraction.of(0) { fail :already_discarded }
+
+  @kept.set_budget(budget)
 }
 
 // Adds a value to the end of the series.

@@ -1,4 +1,4 @@
-// What the tests of saving and restoring share.
+// What the tests of saving, restoring and changing a budget share.
 
 import crc
 import wavelet { Budget, Detail, Fraction, Span, Synopsis }
@@ -13,6 +13,10 @@ pub fn synopsis_of(values: [Int], budget: Budget) -> Synopsis {
 }
 
 pub fn restored(synopsis: Synopsis) -> Synopsis { Synopsis.restore(synopsis.save()) }
+
+pub fn estimates(synopsis: Synopsis) -> Text {
+  "{List.filled_by(synopsis.size, index => synopsis.value_at(index) else panic("it's in range"))}"
+}
 
 pub data Answers {
   budget: Int,

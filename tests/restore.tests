@@ -1,11 +1,7 @@
 // Checks that a restored synopsis answers, and carries on, as the original would have.
 
 import wavelet { Budget, Fraction, Synopsis }
-import ./helpers { answers, high, low, restored, synopsis_of }
-
-fn estimates(synopsis: Synopsis) -> Text {
-  "{List.filled_by(synopsis.size, index => synopsis.value_at(index) else panic("it's in range"))}"
-}
+import ./helpers { answers, estimates, high, low, restored, synopsis_of }
 
 test "a restored synopsis has the same answers, and can be added to" {
   var synopsis = restored(synopsis_of([9, 7, 3, 6, 20], budget: 2))

@@ -1,0 +1,100 @@
+// Checks what a change of budget does, and which changes are refused.
+
+import codec
+import wavelet { BudgetRefusal, Fraction, Synopsis }
+import ./helpers { estimates, high, low, restored, synopsis_of }
+
+// The example in FORMAT.md, which is 9, 7, 3, 6, 20 with a budget of 2.
+fn example_save() -> List<u8> {
+  codec.from_hex("5753594e01000000000000000b020500020019140207037da03cbc74") else panic("it's hex")
+}
+
+test "a lower budget discards the lightest details until the rest fit" {
+  var synopsis = synopsis_of([9, 7, 3, 6, 20], budget: 4)
+  synopsis.set_budget(3)
+  expect synopsis.squared_error() == Fraction.of(0) and synopsis.details().size == 3
+
+  synopsis.set_budget(2)
+  expect synopsis.budget() == 2 and synopsis.size == 5 and synopsis.total() == 45
+  expect synopsis.squared_error() == Fraction.of(2) and estimates(synopsis) == "[8, 8, 3, 6, 20]"
+  expect synopsis.save() == example_save()
+
+  synopsis.set_budget(2)
+  expect synopsis.save() == example_save()
+
+  synopsis.set_budget(1)
+  expect "{synopsis.squared_error()}" == "6.5" and estimates(synopsis) == "[8, 8, 4.5, 4.5, 20]"
+
+  synopsis.set_budget(0)
+  expect "{synopsis.squared_error()}" == "18.75"
+  expect estimates(synopsis) == "[6.25, 6.25, 6.25, 6.25, 20]"
+}
+
+test "a lower budget keeps the earlier of two details that tie" {
+  var synopsis = synopsis_of([5, 1, 1, 5], budget: 2)
+  synopsis.set_budget(1)
+  expect estimates(synopsis) == "[5, 1, 3, 3]" and synopsis.squared_error() == Fraction.of(8)
+}
+
+test "a higher budget gives its room to later details" {
+  var synopsis = synopsis_of([4, 4, 8, 8], budget: 1)
+  synopsis.set_budget(3)
+  synopsis.add_all([1, 5, 2, 9])
+  expect synopsis.details().size == 3 and synopsis.total() == 41
+  expect "{synopsis.squared_error()}" == "12.375"
+  expect estimates(synopsis) == "[3.125, 3.125, 7.125, 7.125, 3.125, 7.125, 1.625, 8.625]"
+}
+
+test "a restored synopsis refuses a negative budget, and takes a lower one" {
+  var synopsis = Synopsis.restore(example_save())
+  expect synopsis.set_budget(-1) fails :negative(-1)
+  expect synopsis.save() == example_save()
+
+  synopsis.set_budget(1)
+  synopsis.add_all([20, 1, 1])
+  expect synopsis.total() == 67 and "{synopsis.squared_error()}" == "54.875"
+  expect estimates(synopsis) == "[8.375, 8.375, 8.375, 8.375, 17.875, 17.875, -1.125, -1.125]"
+  expect restored(synopsis).budget() == 1
+}
+
+test "a budget can go from 0 to the largest, and back" {
+  var synopsis = Synopsis.new(budget: 0)
+  synopsis.set_budget(high)
+  synopsis.add_all([high, low, high, low])
+  expect estimates(synopsis) == "{[high, low, high, low]}" and synopsis.details().size == 2
+
+  synopsis.set_budget(0)
+  expect synopsis.total() == -2 and estimates(synopsis) == "[-0.5, -0.5, -0.5, -0.5]"
+  expect "{synopsis.squared_error()}" == "340282366920938463426481119284349108225"
+}
+
+test "a million values give the same save, whenever their budget was lowered" {
+  var synopsis = Synopsis.new(budget: 100_000), unchanged = Synopsis.new(budget: 1000)
+  for i in 0..1_000_000 {
+    synopsis.add(i * i % 1009)
+    unchanged.add(i * i % 1009)
+    if synopsis.size == 500_001 { synopsis.set_budget(20_000) }
+  }
+
+  synopsis.set_budget(1000)
+  expect synopsis.total() == 503992805
+  expect "{synopsis.squared_error()}" == "87692610300.2318572998046875"
+  expect synopsis.value_at(0) is some(first) and "{first}" == "256.00756072998046875"
+  expect synopsis.save().size == 5809 and synopsis.save() == unchanged.save()
+}
+
+test "a higher budget is refused once a detail has been discarded, however that happened" {
+  var lowered = synopsis_of([9, 7, 3, 6, 20], budget: 4)
+  lowered.set_budget(2)
+  lossy = [synopsis_of([9, 7, 3, 6, 20], budget: 2), lowered, Synopsis.restore(example_save())]
+
+  var synopsis = copy lossy[each(0..3)]
+  expect synopsis.set_budget(each(3, 4, high)) fails :already_discarded
+  expect synopsis.save() == example_save()
+}
+
+test "a refusal prints as a sentence" {
+  expect "{BudgetRefusal.negative(-3)}" == "a budget can't be negative, but this one is -3"
+  expect "{BudgetRefusal.already_discarded}"
+    == "the budget can't be raised, since details have already been discarded"
+}
