@@ -68,9 +68,28 @@ fn check_save(count: Int, budget: Budget) {
   check(restored.overview(1000) == synopsis.overview(1000), "the restored overview")
 }
 
+// The budget is raised before anything is discarded, and comes down in stages from millions of
+// details.
+fn check_budget_changes() {
+  var synopsis = Synopsis.new(budget: 1000), unchanged = Synopsis.new(budget: 1000)
+  var rng = random.new(7)
+  for index in 0..size {
+    if index == 1000 { synopsis.set_budget(Int.max_value()) }
+    if index == 2_000_001 { synopsis.set_budget(100_000) }
+    value = rng.below(10_000)
+    synopsis.add(value)
+    unchanged.add(value)
+  }
+
+  for budget in reverse 1000..100_000 { synopsis.set_budget(budget) }
+  check(synopsis.save() == unchanged.save(), "the save after changes of budget")
+  check(synopsis.overview(1000) == unchanged.overview(1000), "the overview after changes of budget")
+}
+
 fn main() {
   check_steps()
   check_noise()
+  check_budget_changes()
 
   // The first count has the most blocks of any up to ten million.
   for count in [(1 << 23) - 1, 10_000_000] {

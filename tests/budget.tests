@@ -1,8 +1,8 @@
 // Checks what a change of budget does, and which changes are refused.
 
 import codec
-import wavelet { BudgetRefusal, Fraction, Synopsis }
-import ./helpers { estimates, high, low, restored, synopsis_of }
+import wavelet { Budget, BudgetRefusal, Fraction, Synopsis }
+import ./helpers { answers, estimates, high, low, restored, synopsis_of }
 
 // The example in FORMAT.md, which is 9, 7, 3, 6, 20 with a budget of 2.
 fn example_save() -> List<u8> {
@@ -97,4 +97,58 @@ test "a refusal prints as a sentence" {
   expect "{BudgetRefusal.negative(-3)}" == "a budget can't be negative, but this one is -3"
   expect "{BudgetRefusal.already_discarded}"
     == "the budget can't be raised, since details have already been discarded"
+}
+
+type SmallBudget = Int where 0 <= it <= 12
+type Step = add(Int) | change(SmallBudget) | change_to_any(Int) | restore
+
+// After each step, the synopsis is compared with one that had its budget from the start.
+fn expect_as_from_the_start(first_budget: Budget, steps: [Step]) {
+  var synopsis = Synopsis.new(first_budget), budget = first_budget, values = List<Int>()
+  for step in steps {
+    match step {
+      :add(value) => {
+        synopsis.add(value)
+        values.push(value)
+      }
+      :change(wanted) => budget = try_change(edit synopsis, wanted, values)
+      :change_to_any(wanted) => budget = try_change(edit synopsis, wanted, values)
+      :restore => synopsis = restored(synopsis)
+    }
+
+    unchanged = synopsis_of(values, budget)
+    expect answers(synopsis) == answers(unchanged) and synopsis.save() == unchanged.save()
+  }
+}
+
+// Checks whether a change is refused, and returns the budget that should then be in force.
+fn try_change(edit synopsis: Synopsis, wanted: Int, values: [Int]) -> Budget {
+  before = synopsis.budget()
+  if wanted < 0 {
+    expect synopsis.set_budget(wanted) fails reason and reason == :negative(wanted)
+    before
+  } else if wanted > before and synopsis_of(values, budget: high).details().size > before {
+    expect synopsis.set_budget(wanted) fails :already_discarded
+    before
+  } else {
+    synopsis.set_budget(wanted)
+    wanted
+  }
+}
+
+test "any changes leave a synopsis as if it had had its budget from the start" (
+  budget: SmallBudget,
+  steps: List<Step>,
+) {
+  expect_as_from_the_start(budget, steps)
+}
+
+test "a change leaves no trace, at any point in eight values that tie or are extreme" {
+  (choices, position) = (each([0, 1], [low, high]), each(0..=8))
+  (first, second) = each((7, 0), (7, 1), (7, 3), (3, 2), (2, 2), (0, 1), (2, 4))
+  for bits in 0..256 {
+    var steps = List.filled_by(8, index => Step.add(choices[(bits >> index) & 1]))
+    steps.insert(position, :change(second))
+    expect_as_from_the_start(first, steps)
+  }
 }

@@ -55,6 +55,35 @@ test "false contents go on working" (seed: u64, values: List<Int>) {
   expect_to_carry_on(synopsis, [low, high, low, low] + values)
 }
 
+test "false contents go on working with a lower budget" (seed: u64, values: List<Int>) {
+  var rng = random.new(seed)
+  var synopsis = Synopsis.restore(written(false_numbers(edit rng))) catch :damaged { return }
+  before = answers(synopsis)
+  budget = rng.below(before.budget + 1)
+  synopsis.set_budget(budget)
+
+  var error = before.error
+  for lost in before.details[budget..] { error = error.plus(lost.weight) }
+  expect synopsis.details() == before.details[..budget] and synopsis.squared_error() == error
+  expect synopsis.size == before.size and synopsis.total() == before.total
+  expect_to_carry_on(synopsis, [low, high, low, low] + values)
+}
+
+test "the smallest error that a save can hold rules out a higher budget" {
+  var synopsis = Synopsis.restore(written([0, 2, 0, 0, 1, 0]))
+  expect synopsis.set_budget(1) fails :already_discarded
+}
+
+test "the longest series can have its budget changed" {
+  numbers: List<i128> = [1, high, 0, 0, 0]
+  var synopsis = Synopsis.restore(written(numbers + widths(high).map(_ => i128(0)) + [1, 2]))
+  synopsis.set_budget(high)
+  expect restored(synopsis).budget() == high and synopsis.value_at(0) == Fraction.of(1)
+
+  synopsis.set_budget(0)
+  expect synopsis.size == high and restored(synopsis).squared_error() == Fraction.of(2)
+}
+
 test "the largest error that's accepted leaves room for the heaviest values" {
   size = each(1, 7, (1 << 62) - 1, high - 3)
   numbers: List<i128> = [0, size, i128(size) << 62, 0, 0]

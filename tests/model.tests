@@ -108,6 +108,25 @@ test "it agrees with the model after every value" (values: ShortSeries, budget: 
   }
 }
 
+test "it agrees with the model when the budget changes before every value" (
+  values: ShortSeries,
+  budgets: [SmallBudget; 24],
+) {
+  var synopsis = Synopsis.new(budget: 0), budget = 0
+  for index, value in values {
+    wanted = budgets[index]
+    if wanted > budget and coefficients(values[..index]).size > budget {
+      expect synopsis.set_budget(wanted) fails :already_discarded
+    } else {
+      synopsis.set_budget(wanted)
+      budget = wanted
+    }
+
+    synopsis.add(value)
+    expect_agreement(synopsis, values[..index + 1], budget)
+  }
+}
+
 test "it agrees on every series of up to eight bits, where most weights tie" {
   (size, budget) = (each(0..=8), each(0..=3))
   for bits in 0..1 << size {
