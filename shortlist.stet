@@ -11,6 +11,8 @@ pub type Shortlist {
   details: Heap<Detail>,
   // The same details' differences, by their middles.
   differences: Map<Int, i128>,
+  // The most details that a change of budget has found here, since spare memory was last freed.
+  peak_size: Int = 0,
   pub readonly discarded_weight: Fraction,
   // A save doesn't say which details were discarded, so a restored shortlist inherits just their
   // weight, and lists those that it has discarded since.
@@ -195,8 +197,16 @@ internal fn Shortlist.offer(edit self, detail: Detail) {
 
 // Discards the lightest details until the rest fit in a new budget.
 internal fn Shortlist.set_budget(edit self, budget: Budget) {
+  @peak_size = max(@peak_size, @details.size)
   while @details.size > budget { @discard_lightest() }
   @budget = budget
+
+  // Shrinking copies every detail, which would make a run of small changes slow.
+  if @details.size < @peak_size / 2 {
+    @details.shrink_to_fit()
+    @differences.shrink_to_fit()
+    @peak_size = @details.size
+  }
 }
 
 // The budget comes down to the details that are left, since a shortlist that has lost one is full.
