@@ -3,7 +3,7 @@
 import ./block {
   Block, Detail, covers, is_join, joining_keeps_line, lines_up, weight_of, weight_within,
 }
-import ./shortlist { Shortlist }
+import ./shortlist { Shortlist, cut_still_accounts }
 
 // Whether the blocks and the shortlist are what this whole series leaves.
 pub spec fn is_faithful(blocks: [Block], kept: Shortlist, values: [Int]) -> Bool {
@@ -65,6 +65,20 @@ pub proof fn joining_is_faithful(
   prove every seen in after.seen() { seen == detail or before.seen().has(seen) }
 }
 
+pub proof fn cutting_is_faithful(
+  blocks: [Block],
+  before: Shortlist,
+  after: Shortlist,
+  values: [Int],
+) {
+  require is_faithful(blocks, before, values), after.is_cut_from(before)
+  claim is_faithful(blocks, after, values)
+
+  prove every block in blocks { is_recorded(values, after, block.start, block.level) } by {
+    survives_a_cut(values, before, after, block.start, block.level)
+  }
+}
+
 // Whether every difference inside the block of 2^level values at `start` is accounted for, and its
 // weight is counted just once.
 pub spec fn is_recorded(values: [Int], kept: Shortlist, start: Int, level: Int) -> Bool {
@@ -86,6 +100,30 @@ proof fn survives_a_new_value(values: [Int], value: Int, kept: Shortlist, start:
   if level > 0 {
     survives_a_new_value(values, value, kept, start, level - 1)
     survives_a_new_value(values, value, kept, start + (1 << (level - 1)), level - 1)
+  }
+}
+
+proof fn survives_a_cut(
+  values: [Int],
+  before: Shortlist,
+  after: Shortlist,
+  start: Int,
+  level: Int,
+) {
+  require is_recorded(values, before, start, level), after.is_cut_from(before)
+  claim is_recorded(values, after, start, level)
+
+  if level > 0 {
+    middle = start + (1 << (level - 1))
+    end = start + (1 << level)
+    survives_a_cut(values, before, after, start, level - 1)
+    survives_a_cut(values, before, after, middle, level - 1)
+    cut_still_accounts(
+      before,
+      after,
+      middle,
+      values[start..middle].sum() - values[middle..end].sum(),
+    )
   }
 }
 

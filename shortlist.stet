@@ -96,6 +96,19 @@ pub spec fn Shortlist.results_from(self, before: Shortlist, offered: Detail) -> 
     and @discarded_weight.units() == before.discarded_weight.units() + lost.weight.units()
 }
 
+// Whether this shortlist has seen just what an earlier one had, and differs only by discarding
+// more.
+pub spec fn Shortlist.is_cut_from(self, before: Shortlist) -> Bool {
+  is_permutation(@seen(), before.seen())
+    and before.discarded.is_prefix_of(@discarded)
+    and @inherited_weight == before.inherited_weight
+}
+
+// The weight of every detail, kept or not, in a Fraction's units.
+pub spec fn Shortlist.total_weight(self) -> Int {
+  @seen().sum(detail => detail.weight.units()) + @inherited_weight.units()
+}
+
 pub fn Shortlist.new(budget: Budget) -> Shortlist {
   Shortlist {
     budget,
@@ -197,8 +210,24 @@ internal fn Shortlist.offer(edit self, detail: Detail) {
 
 // Discards the lightest details until the rest fit in a new budget.
 internal fn Shortlist.set_budget(edit self, budget: Budget) {
+  proved require budget <= @budget or @is_lossless()
+  proved require @total_weight() <= 1 << 253
+
+  claim @budget == budget and @items().size == min(budget, (old self).items().size)
+  claim @is_cut_from(old self)
+  claim never panics
+  claim terminates
+
   @peak_size = max(@peak_size, @details.size)
-  while @details.size > budget { @discard_lightest() }
+  while @details.size > budget {
+    invariant @is_cut_from(old self) and @total_weight() <= 1 << 253
+    invariant @details.size >= min(budget, (old self).items().size)
+    invariant @details.size >= budget or @is_lossless()
+    decreases @details.size
+
+    @discard_lightest()
+  }
+
   @budget = budget
 
   // Shrinking copies every detail, which would make a run of small changes slow.
@@ -211,7 +240,18 @@ internal fn Shortlist.set_budget(edit self, budget: Budget) {
 
 // The budget comes down to the details that are left, since a shortlist that has lost one is full.
 fn Shortlist.discard_lightest(edit self) {
+  proved require @details.size > 0 and @total_weight() <= 1 << 253
+
+  claim @is_cut_from(old self) and @details.size == old @details.size - 1
+  claim @total_weight() == (old self).total_weight()
+  claim never panics
+
   lightest = @details.pop(ranks_below) else panic("there's a detail to discard")
+  prove 0 <= lightest.weight.units() <= (old self).items().sum(other => other.weight.units())
+  prove 0 <= @discarded_weight.units() <= (1 << 253) - lightest.weight.units()
+  prove @items().count(other => other.middle == lightest.middle) == 0
+  prove every other in @items() { other.middle != lightest.middle }
+  prove @has(lightest.middle)
   _ = @differences.swap_remove(lightest.middle)
   @discarded_weight = @discarded_weight.plus(lightest.weight)
   @discarded = proof_only(@discarded + [lightest])
@@ -285,5 +325,56 @@ pub proof fn same_offer_matches(
     lost_b = after_b.discarded[after_b.discarded.size - 1]
     prove is_permutation(after_a.items() + [lost_a], after_b.items() + [lost_b])
     prove lost_a == lost_b
+  }
+}
+
+pub proof fn cut_still_accounts(before: Shortlist, after: Shortlist, middle: Int, difference: Int) {
+  require after.is_cut_from(before), before.accounts_for(middle, difference)
+  claim after.accounts_for(middle, difference)
+
+  if before.has(middle) {
+    prove any detail in before.items() { detail.middle == middle }
+    prove any detail in after.seen() { detail.middle == middle and detail.difference == difference }
+  }
+
+  if after.has(middle) {
+    prove any detail in after.items() { detail.middle == middle }
+    prove any detail in before.seen() { detail.middle == middle }
+    prove before.has(middle)
+  }
+}
+
+pub proof fn cut_keeps_the_heaviest(before: Shortlist, after: Shortlist) {
+  require after.is_cut_from(before)
+
+  spec (ranked, count) = (before.heaviest_first(), after.items().size)
+  claim count <= ranked.size and after.heaviest_first() == ranked[..count]
+  claim after.discarded_weight.units()
+    == before.discarded_weight.units() + ranked[count..].sum(detail => detail.weight.units())
+
+  lost = after.discarded[before.discarded.size..]
+  prove after.discarded == before.discarded + lost
+  prove is_permutation(after.items() + lost, before.items())
+  leaders_come_first(after.heaviest_first(), lost, ranked)
+  prove ranked == ranked[..count] + ranked[count..]
+}
+
+spec fn is_ranked(details: [Detail]) -> Bool {
+  every i in 1..details.size { ranks_below(details[i], details[i - 1]) }
+}
+
+proof fn leaders_come_first(leaders: [Detail], rest: [Detail], all: [Detail]) {
+  require is_permutation(leaders + rest, all), is_ranked(leaders), is_ranked(all)
+  require every other in rest {
+    every leader in leaders { ranks_below(other, leader) }
+  }
+
+  claim leaders.is_prefix_of(all)
+
+  if leaders.size > 0 {
+    prove every other in leaders[1..] + rest { ranks_below(other, leaders[0]) }
+    prove every other in all[1..] { ranks_below(other, all[0]) }
+    prove leaders[0] == all[0]
+    leaders_come_first(leaders[1..], rest, all[1..])
   }
 }

@@ -84,6 +84,18 @@ pub proof fn joining_is_sound(
   prove energy(rest + [joined], after.seen()) <= energy(rest + [joined], before.seen() + [detail])
 }
 
+pub proof fn total_weight_fits(blocks: [Block], kept: Shortlist, size: Int) {
+  require is_sound(blocks, kept, size)
+  claim kept.total_weight() <= 1 << 253
+
+  prove blocks.sum(block => weight_of(block.sum, block.level)) >= 0
+}
+
+pub proof fn cutting_is_sound(blocks: [Block], before: Shortlist, after: Shortlist, size: Int) {
+  require is_sound(blocks, before, size), after.is_cut_from(before)
+  claim is_sound(blocks, after, size)
+}
+
 // What's kept at a run's middle is a difference that a run of that level could have.
 pub proof fn kept_difference_fits(kept: Shortlist, size: Int, middle: Int) {
   require every detail in kept.seen() { detail.is_possible(size) }

@@ -10,9 +10,12 @@ import ./fraction { units_in_one }
 import ./loss { error_is_discarded_weight, no_miss_exceeds_the_sum, square, squared_misses }
 import ./matching { Trail, is_step, same_estimates, settles }
 import ./rebuilt { lossless_blocks_are_exact, rebuild, sum_in_units, whole_blocks_are_exact }
-import ./recorded { is_faithful, joining_is_faithful, new_value_is_faithful }
-import ./shortlist { Shortlist, same_lists }
-import ./sound { is_sound, joining_is_sound, new_value_is_sound, pair_can_be_joined }
+import ./recorded { cutting_is_faithful, is_faithful, joining_is_faithful, new_value_is_faithful }
+import ./shortlist { Shortlist, cut_keeps_the_heaviest, same_lists }
+import ./sound {
+  cutting_is_sound, is_sound, joining_is_sound, new_value_is_sound, pair_can_be_joined,
+  total_weight_fits,
+}
 import ./varints
 
 pub type Budget = shortlist.Budget
@@ -103,13 +106,34 @@ pub fn Synopsis.budget(self) -> Budget {
 // Changes the budget, and leaves the synopsis as if it had had the new one from the start. A lower
 // budget discards the lightest details. A higher one is refused unless the squared error is 0.
 pub fn Synopsis.set_budget(edit self, budget: Int) fails BudgetRefusal {
+  spec details = (old self).details()
+  spec error = (old self).squared_error().units()
+  claim fails == (budget < 0 or (budget > (old self).budget() and error > 0))
+  claim if fails { identical(self, old self) }
+  claim if succeeds {
+    @budget() == budget and @details() == details[..min(budget, details.size)]
+  }
+
+  claim if succeeds {
+    @squared_error().units()
+      == error + details[min(budget, details.size)..].sum(lost => lost.weight.units())
+  }
+
+  claim @size == old @size and @values == old @values and @total() == (old self).total()
+  claim never panics
+  claim terminates
+
   if budget < 0 { fail :negative(budget) }
 
   // What was discarded can't come back, so the new room could go to lighter details than those. And
   // until it was filled, a save would be refused as damaged.
   if budget > @budget() and @squared_error() != Fraction.of(0) { fail :already_discarded }
 
+  proof total_weight_fits(@blocks, @kept, @size)
   @kept.set_budget(budget)
+  proof cut_keeps_the_heaviest(old @kept, @kept)
+  proof cutting_is_sound(@blocks, old @kept, @kept, @size)
+  proof if @values.size == @size { cutting_is_faithful(@blocks, old @kept, @kept, @values) }
 }
 
 // Adds a value to the end of the series.
