@@ -152,7 +152,7 @@ spec fn are_blocks_of(numbers: [i128], size: Int, blocks: [Block]) -> Bool {
 }
 
 // The blocks after one can't add up to its size, so it stands for the highest bit that's left.
-proof fn block_is_highest_bit(blocks: [Block], size: Int, index: Int) {
+internal proof fn block_is_highest_bit(blocks: [Block], size: Int, index: Int) {
   require lines_up(blocks, size), one_per_level(blocks), 0 <= index < blocks.size
   claim 1 << blocks[index].level <= size - blocks[index].start < 2 << blocks[index].level
   decreases blocks.size - index

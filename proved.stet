@@ -1,8 +1,8 @@
-// Rules about saving and restoring that compare several calls. Importers don't need this file.
+// Rules that compare several calls. Importers don't need this file.
 
 import ./envelope
 import ./matching { settle_alike }
-import ./wavelet { Synopsis }
+import ./wavelet { Synopsis, matches_answer_alike }
 
 // Two synopses that match still do once the same value is added to each.
 pub fn add_to_both(edit a: Synopsis, edit b: Synopsis, value: Int) {
@@ -18,6 +18,19 @@ pub fn add_to_both(edit a: Synopsis, edit b: Synopsis, value: Int) {
       b.contents(),
     )
   }
+}
+
+// Two synopses that match both take a change of budget, or both refuse it, and then still match.
+pub fn set_both_budgets(edit a: Synopsis, edit b: Synopsis, budget: Int) -> Bool {
+  claim if (old a).matches(old b) { result and a.matches(b) }
+
+  proof if a.matches(b) { matches_answer_alike(a, b) }
+  takes_budget(edit a, budget) == takes_budget(edit b, budget)
+}
+
+fn takes_budget(edit synopsis: Synopsis, budget: Int) -> Bool {
+  synopsis.set_budget(budget) catch _ { return false }
+  true
 }
 
 // A save that's cut short, or has bytes after its end, is refused.

@@ -378,3 +378,33 @@ proof fn leaders_come_first(leaders: [Detail], rest: [Detail], all: [Detail]) {
     leaders_come_first(leaders[1..], rest, all[1..])
   }
 }
+
+// Neither the order of the offers nor any earlier budget makes a difference.
+pub proof fn same_offers_match(a: Shortlist, b: Shortlist) {
+  require a.budget == b.budget, a.inherited_weight == b.inherited_weight
+  require is_permutation(a.seen(), b.seen())
+
+  claim a.matches(b)
+
+  prove every detail in a.items() { b.items().has(detail) } by { kept_by_both(a, b, detail) }
+  prove every detail in b.items() { a.items().has(detail) } by { kept_by_both(b, a, detail) }
+  prove every detail in a.items() { a.items().count_of(detail) == 1 }
+  prove every detail in b.items() { b.items().count_of(detail) == 1 }
+  prove is_permutation(a.items(), b.items())
+  prove a.total_weight() == b.total_weight()
+}
+
+// If `b` had discarded the detail, it would be full of heavier ones, and `a` would keep those too.
+proof fn kept_by_both(a: Shortlist, b: Shortlist, detail: Detail) {
+  require a.budget == b.budget, is_permutation(a.seen(), b.seen()), a.items().has(detail)
+  claim b.items().has(detail)
+
+  prove b.seen().has(detail)
+
+  if b.discarded.has(detail) {
+    prove every other in b.items() { a.seen().has(other) }
+    prove every other in b.items() { a.items().has(other) }
+    prove b.items().all_distinct(other => other.middle)
+    pigeonhole(b.items() + [detail], other => other, a.items())
+  }
+}

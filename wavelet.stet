@@ -4,6 +4,7 @@ pub module
 
 import ./block { Block, contrast, is_possible_sum, join, one_per_level, only_last_may_pair, reach }
 import ./contents { Contents }
+import ./determined { series_decides_contents }
 import ./envelope
 import ./estimate
 import ./fraction { units_in_one }
@@ -441,6 +442,16 @@ pub fn Synopsis.restore(bytes: [u8]) -> Synopsis fails Refusal {
 // Every synopsis's save is accepted, and gives back all that its answers depend on.
 internal proof fn save_is_restored(synopsis: Synopsis) {
   claim Synopsis.restore(synopsis.save()).matches(synopsis)
+}
+
+// So a synopsis whose budget was changed matches one that had the new budget from the start.
+internal proof fn same_values_and_budget_match(a: Synopsis, b: Synopsis) {
+  require a.has_whole_series(), b.has_whole_series()
+  require a.values == b.values, a.budget() == b.budget()
+
+  claim a.matches(b)
+
+  series_decides_contents(a.contents(), b.contents(), a.values)
 }
 
 internal proof fn matches_answer_alike(a: Synopsis, b: Synopsis) {
