@@ -2,7 +2,7 @@
 // had on the way. This file is only for proofs.
 
 import ./aligned { is_aligned, middle_tells_its_level }
-import ./block { Block, Detail, covers, lines_up, one_per_level, reach, weight_within }
+import ./block { Block, Detail, covers, one_per_level, reach, weight_within }
 import ./contents { Contents, block_is_highest_bit }
 import ./recorded { is_faithful, is_recorded }
 import ./shortlist { Shortlist, same_offers_match }
@@ -16,14 +16,8 @@ internal proof fn series_decides_contents(a: Contents, b: Contents, values: [Int
 
   same_blocks(a.blocks, b.blocks, values, min(a.blocks.size, b.blocks.size))
   prove a.blocks == b.blocks
-  prove every detail in a.kept.seen() { b.kept.seen().has(detail) } by {
-    is_seen_in_blocks(b, values, detail, b.blocks.size)
-  }
 
-  prove every detail in b.kept.seen() { a.kept.seen().has(detail) } by {
-    is_seen_in_blocks(a, values, detail, a.blocks.size)
-  }
-
+  // Each has seen every one of the series' details, just once.
   prove every detail in a.kept.seen() + b.kept.seen() {
     a.kept.seen().count_of(detail) == 1 and b.kept.seen().count_of(detail) == 1
   } by {
@@ -43,9 +37,12 @@ proof fn same_blocks(a: [Block], b: [Block], values: [Int], count: Int) {
 
   if count > 0 {
     same_blocks(a, b, values, count - 1)
-    block_is_highest_bit(a, values.size, count - 1)
-    block_is_highest_bit(b, values.size, count - 1)
-    prove a[count - 1] == b[count - 1]
+
+    // The next block of each starts at the same place, and is as large as will fit there.
+    prove a[count - 1] == b[count - 1] by {
+      block_is_highest_bit(a, values.size, count - 1)
+      block_is_highest_bit(b, values.size, count - 1)
+    }
   }
 }
 

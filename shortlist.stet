@@ -334,13 +334,11 @@ pub proof fn cut_still_accounts(before: Shortlist, after: Shortlist, middle: Int
 
   if before.has(middle) {
     prove any detail in before.items() { detail.middle == middle }
-    prove any detail in after.seen() { detail.middle == middle and detail.difference == difference }
   }
 
   if after.has(middle) {
     prove any detail in after.items() { detail.middle == middle }
     prove any detail in before.seen() { detail.middle == middle }
-    prove before.has(middle)
   }
 }
 
@@ -373,7 +371,6 @@ proof fn leaders_come_first(leaders: [Detail], rest: [Detail], all: [Detail]) {
 
   if leaders.size > 0 {
     prove every other in leaders[1..] + rest { ranks_below(other, leaders[0]) }
-    prove every other in all[1..] { ranks_below(other, all[0]) }
     prove leaders[0] == all[0]
     leaders_come_first(leaders[1..], rest, all[1..])
   }
@@ -386,6 +383,7 @@ pub proof fn same_offers_match(a: Shortlist, b: Shortlist) {
 
   claim a.matches(b)
 
+  // Each keeps all that the other does.
   prove every detail in a.items() { b.items().has(detail) } by { kept_by_both(a, b, detail) }
   prove every detail in b.items() { a.items().has(detail) } by { kept_by_both(b, a, detail) }
   prove every detail in a.items() { a.items().count_of(detail) == 1 }
@@ -399,11 +397,7 @@ proof fn kept_by_both(a: Shortlist, b: Shortlist, detail: Detail) {
   require a.budget == b.budget, is_permutation(a.seen(), b.seen()), a.items().has(detail)
   claim b.items().has(detail)
 
-  prove b.seen().has(detail)
-
   if b.discarded.has(detail) {
-    prove every other in b.items() { a.seen().has(other) }
-    prove every other in b.items() { a.items().has(other) }
     prove b.items().all_distinct(other => other.middle)
     pigeonhole(b.items() + [detail], other => other, a.items())
   }
