@@ -38,7 +38,6 @@
 - In an overview of `count` spans, span `i` starts at `size * i / count`, rounded down. An empty series has no spans.
 - `Fraction.round` takes a half to the even number. `Fraction.to_int` is none unless the number is whole and fits in an Int.
 - Starting with a negative budget, or asking for an overview of fewer than one span, is the caller's mistake: it's refused when the program is built, or else it panics.
-- A change to a negative budget gets a refusal that the caller can handle and print. So does a change to a higher one while the squared error is above 0. Any other change takes effect at once.
 - Bytes that don't begin with the whole mark, even empty ones, are refused as not a saved synopsis. An unknown version is refused as that, whatever follows it.
 - A save whose check is in order is still refused as damaged if it holds more details than the budget, a negative error, an error above 0 while the budget has room, a detail that's repeated, is 0 or has no place in a series of that size, or a sum or difference that no values could have. Each sum and difference is judged by itself, so numbers that only contradict each other may be accepted.
 - A save is also damaged if its details are out of order, or if its error, details and sums together weigh more than any series of that size could.

@@ -29,6 +29,13 @@ fn main() {
 
   restored.add_all([20, 1, 1])
   Console.print("{restored.squared_error()}")  // 18.75, over all eight values
+
+  restored.set_budget(1) catch refusal {
+    Log.line("can't change the budget: {refusal}")
+    return
+  }
+
+  Console.print("{restored.squared_error()}")  // 54.875, now that only one detail is kept
 }
 ```
 
@@ -40,7 +47,8 @@ demo/main.stet is a longer example, which keeps 64 details of a day's 86,400 met
 | `add(value)`, `add_all(values)` | Adds any Ints to the end. You can ask questions between adds. |
 | `size` | How many values have been added. |
 | `total()` | Their exact sum, as an i128. |
-| `budget()` | The budget that the synopsis was started with. |
+| `budget()` | The budget that's in force. |
+| `set_budget(budget)` | Changes the budget at once. It fails with a `BudgetRefusal` if the new one is negative, or is higher when a detail has already been discarded. |
 | `value_at(index)` | Estimates one value, counting from 0. It's none if there's no such index. |
 | `range_sum(start, end)` | Estimates the sum of `start..end`, which leaves out `end`. It's none unless `0 <= start <= end <= size`. |
 | `overview(count)` | Divides the series into `count` nearly equal spans, or one for each value if it's too short. Each has `start`, `end`, `sum` and `mean()`, which is the float nearest to the sum divided by the width. |
@@ -50,6 +58,22 @@ demo/main.stet is a longer example, which keeps 64 details of a day's 86,400 met
 | `Synopsis.restore(bytes)` | The synopsis that was saved, ready for more values. It fails with a `Refusal` if the bytes are bad. |
 
 Estimates and errors are `Fraction`s, which are never rounded. A Fraction prints all of its decimal places, compares with `<` and `==`, and has `to_float()`, `round()`, `to_int()`, `plus`, `minus` and `Fraction.of(whole)`. To summarize fractional readings, scale them to whole numbers first.
+
+## Changing the budget
+You can change the budget of any synopsis, restored or not, between any two adds. It then answers and saves as if it had had the new budget from the start.
+- **A lower budget** discards the lightest details until the rest fit, and the squared error grows by their weight.
+- **A higher budget** keeps every detail, and gives the extra room to later ones.
+
+**You can only raise a budget while the squared error is 0.** A discarded detail can't come back, so after that the new room could go to details that are lighter than those already lost. If a series may get busier, start with a generous budget, which takes no memory until it's used, and lower it later.
+
+A `BudgetRefusal` prints as a sentence, and means that the synopsis is as it was:
+
+| Refusal | Meaning |
+|-|-|
+| `:negative(budget)` | The new budget is below 0. |
+| `:already_discarded` | The new budget is higher, and a detail has been discarded, by an add or by an earlier change. |
+
+A change takes O(log details) time on average for each detail that it discards, whatever the budget and the series' length. Going from a million details to 1,000 took about half a second. Spare memory is freed once about half of the details have gone.
 
 ## Saving and restoring
 A restored synopsis gives the answers that the original would, then and after more adds, and its squared error still covers the whole series. The same budget and values always give the same bytes. [FORMAT.md](FORMAT.md) describes them, and later releases will open them.
@@ -72,7 +96,7 @@ Neighboring values are paired into a sum and a difference, then neighboring sums
 Memory grows with the details that are kept, and by at most 63 sums. Adding a value takes O(log budget) time on average, and an estimate takes O(log size). On 100 million noisy values with a budget of 1,000, an add took about 17 ns and an estimate about 250 ns. An add took 65 ns when the swings kept growing, so that new details kept pushing out old ones.
 
 ## What's proved
-These hold for every series, length and budget. "Saved and restored synopses", below, says how far they cover one that was restored.
+These hold for every series, length and budget, however often the budget was changed. "Saved and restored synopses", below, says how far they cover one that was restored.
 - `total()`, and `range_sum` over the whole series, are the exact sum of the values.
 - When the squared error is 0, every value and every range sum comes back exactly. A budget of `size - 1` is always enough for that.
 - Whatever was discarded, `value_at` gives just what the inverse Haar transform makes from the blocks' sums and the details that are kept. A range's sum, or a span's, is the sum of those estimates.
@@ -83,22 +107,25 @@ These hold for every series, length and budget. "Saved and restored synopses", b
 - At most one sum waits at each scale, so there are never more than 63.
 - `value_at` and `range_sum` answer every question that's in range, and no other.
 - An overview has `count` spans, or one for each value if that's fewer. Span `i` of `n` starts at `size * i / n`, rounded down. The spans cover the series with no gap or overlap, and their widths differ by at most 1.
-- Given a budget of at least 0 and a `count` of at least 1, every method of a Synopsis ends, and none panics on any values or indexes, unless you add to a series that already has 2^63 - 1 values. That doesn't cover running out of memory, which includes keeping more than the 2^32 - 1 details that a Map can hold.
+- `set_budget` refuses a negative budget, and a higher one when the squared error is above 0, and no other. A refusal changes nothing. Otherwise the heaviest details that fit are kept, and the error grows by just the weight of the rest. The size and the total never change.
+- Two synopses that have the same values and now have the same budget give the same answers and the same save. So after a change, then and after more adds, a synopsis can't be told from one that had that budget from the start.
+- Given a starting budget of at least 0 and a `count` of at least 1, every method of a Synopsis ends, and none panics on any values or indexes, unless you add to a series that already has 2^63 - 1 values. That doesn't cover running out of memory, which includes keeping more than the 2^32 - 1 details that a Map can hold.
 - A Fraction's `of`, `plus`, `minus`, `to_int` and comparisons are exact, and `round` gives the nearest whole number, with a half going to the even one. `plus`, `minus` and `round` answer whenever a Fraction can hold the answer, which is from -2^191 to just under 2^191.
 - `Fraction.of` and `to_int` never panic, and nor does writing a Fraction as text, short of running out of stack.
 
 ### Saved and restored synopses
 - Every synopsis can be saved, and its save is accepted. That includes one that came from false contents.
-- The restored synopsis has the same budget, size, total, estimates, range sums, overviews, details, squared error and save as the original. That stays so each time that `add` gives both the same value. So **all that's proved above carries over to a synopsis restored from a true save**, however often that's done. It follows from these claims one step at a time. No single claim compares a restored synopsis with the values from before its save, since it doesn't have them.
+- The restored synopsis has the same budget, size, total, estimates, range sums, overviews, details, squared error and save as the original. That stays so each time that `add` gives both the same value, or `set_budget` the same budget, which both take or both refuse. So **all that's proved above carries over to a synopsis restored from a true save**, however often that's done. It follows from these claims one step at a time. No single claim compares a restored synopsis with the values from before its save, since it doesn't have them.
 - A save that's cut short, has bytes after its end or has one byte changed is refused.
 - `restore` ends and doesn't panic, whatever the bytes, short of running out of memory.
 - **Whatever bytes a synopsis came from,** even false ones, the claims above that don't mention the series' values still hold:
   - Its methods end and don't panic, within the same limits.
   - Its estimates, range sums, overviews and total agree with each other, and each value that's added changes the total by just that much.
   - It has no more details than its budget, and its error isn't negative, and is 0 while there's room. No detail is repeated or 0, and each has a place in the series. Each sum and difference is within what that many Ints can reach.
+  - A change of budget is refused or carried out by the same rules.
   - No detail that it discards after the restore outweighs one that it keeps, and the error grows by just their weight.
 
-The claims are in wavelet.stet, proved.stet and fraction.stet. rebuilt.stet defines the estimates that they refer to, and loss.stet defines the error. sound.stet says what holds of every synopsis, and recorded.stet what holds of one that has seen its whole series.
+The claims are in wavelet.stet, proved.stet and fraction.stet. rebuilt.stet defines the estimates that they refer to, and loss.stet defines the error. sound.stet says what holds of every synopsis, and recorded.stet what holds of one that has seen its whole series. determined.stet shows that the values and the budget decide all that it holds.
 
 ## What's checked at run time
 - That your own arithmetic on Fractions stays within that range of ±2^191. Beyond it, `plus`, `minus` and `round` panic, and don't give a wrong answer.
@@ -107,7 +134,7 @@ The claims are in wavelet.stet, proved.stet and fraction.stet. rebuilt.stet defi
 ## What's only tested
 - What a Fraction's text says, and its `to_float()` and a span's `mean()`, including that those two don't panic. All three are tested over a Fraction's whole range, and the mean on spans up to the widest.
 - That a save's bytes are the ones that FORMAT.md describes, and that they stay within the limits on their size.
-- That `add_all` leaves the same save as adding its values one at a time.
-- Which reason a refusal gives, and that a faulty writer's impossible contents are refused. What's proved is that no restored synopsis holds them.
+- That `add_all` leaves a restored synopsis with the same save as adding its values one at a time.
+- Which reason a refusal of bytes or of a budget gives, and that a faulty writer's impossible contents are refused. What's proved is that no restored synopsis holds them.
 
-Tests also compare the answers with a slow model that holds the whole series. One script checks the error and the save on ten million values, and another builds the example above as an importer would. The times above, and that restoring takes memory in proportion to its bytes, were measured by hand, and nothing checks them.
+Tests also compare the answers with a slow model that holds the whole series. One script checks the error, the save and changes of budget on ten million values, and another builds the example above as an importer would. The times above, that restoring takes memory in proportion to its bytes, and that a lower budget frees memory, were measured by hand, and nothing checks them.
