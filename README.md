@@ -129,7 +129,7 @@ The claims are in wavelet.stet, proved.stet and fraction.stet. rebuilt.stet defi
 
 ## What's checked at run time
 - That your own arithmetic on Fractions stays within that range of ±2^191. Beyond it, `plus`, `minus` and `round` panic, and don't give a wrong answer.
-- That a budget isn't negative, and that an overview has at least one span, where your program's build can't tell. Either mistake panics. So for one span to each value, write `overview(max(synopsis.size, 1))`, in case the series is empty.
+- That a starting budget isn't negative, and that an overview has at least one span, where your program's build can't tell. Either mistake panics. So for one span to each value, write `overview(max(synopsis.size, 1))`, in case the series is empty.
 
 ## What's only tested
 - What a Fraction's text says, and its `to_float()` and a span's `mean()`, including that those two don't panic. All three are tested over a Fraction's whole range, and the mean on spans up to the widest.
