@@ -1,0 +1,19 @@
+# Reviews
+
+## 2027-01-07, at 29104ac
+No bug was found.
+
+### For the owner to decide
+1. **A budget can't be raised once any detail has been discarded, though the ticket asks for that.** With a budget of 2, add 9, 7, 3, 6, 20. `set_budget(3)` fails with `:already_discarded`. The ticket allows any budget "between any two adds", to "give more room to a series that's getting busier". A noisy series discards its first detail after about `budget` values, so a long one will nearly always be refused. Nor can a budget that was lowered too far be put back for later values. README.md says so, and NOTES.md has the open question and the rules that allowing it would break.
+2. **A save with a false size can still stop the program that restores it.** NOTES.md's rule 13 and README.md's proved limits leave these cases out, but README.md also said that false contents "can't crash or hang your program". They matter only if saves can come from a faulty or dishonest writer.
+   - A 94-byte save with a size of 2^63 - 1, every other number 0 and a good checksum is accepted. The next `add` panics.
+   - The 32 bytes `5753594e01000000000000000f008080808080808080c00000000000ec3e0674` are accepted, with a size of 2^62. `overview(max(synopsis.size, 1))`, which README.md suggests, then asks for 2^62 spans. It had taken 1 GB when it was stopped after 4 seconds.
+
+### What was tried
+All of it went through programs that import the package. The first four were compared with a separate model in Python that uses exact fractions, and nothing differed.
+- 2,500 random runs of adds, changes of budget, restores and copies, with every kind of answer and the save's bytes checked after each step. The series were empty, flat, full of ties, near 2^53 or at an Int's limits, and the budgets and indexes went to both of those limits.
+- 8,000 made-up saves with good checksums, sizes up to 2^63 - 6, and numbers at and beyond what FORMAT.md allows. The 3,663 that were accepted were then added to, given new budgets, saved, restored and asked about.
+- FORMAT.md's example cut at each length, with each change of one byte, twice over, and as the contents of another save.
+- The text, rounding, float and mean of 20,000 Fractions, from 2^-20 to about 2^190 and of either sign.
+- Time and memory on ten shapes of series, each of ten million values with up to two million details. That included 200,000 cuts of one, and changes of budget between adds. No step took over 1.2 s, and the saves kept to their limits. Thirty synopses that were each cut from about 300,000 details to 100 peaked at 57 MB in all.
+- The other gaps that the documents name, which behave as they say: numbers that contradict each other, an estimate outside the values' range, a negative starting budget and `overview(0)`.
