@@ -88,7 +88,7 @@ A `Refusal` prints as a sentence, and is one of these:
 | `:unknown_version(version)` | This release doesn't know their format's version. |
 | `:damaged` | They were cut short, added to or changed, or they hold what no synopsis could. FORMAT.md lists the checks. |
 
-**False contents may be accepted.** The checksum catches accidents, but a faulty or dishonest writer can put a good one on false numbers, and those can't always be told from true ones. Such a synopsis gives false answers, such as a wrong error, or a value of 2.5 with an error of 0. It still can't crash or hang your program, and you can still add to it, save it and restore it.
+**False contents may be accepted.** The checksum catches accidents, but a faulty or dishonest writer can put a good one on false numbers, and those can't always be told from true ones. Such a synopsis gives false answers, such as a wrong error, or a value of 2.5 with an error of 0. You can still ask it questions, add to it, save it and restore it. But **its size may be false too**, so check `size` if you don't trust the writer. At 2^63 - 1 the next add panics, and an overview with a span for each value can use up your memory.
 
 ## How it works
 Neighboring values are paired into a sum and a difference, then neighboring sums are paired, and so on. At most one sum waits for a partner at each scale, so a series of 13 values is held as blocks of 8, 4 and 1, with no padding. Each difference is a *detail*, whose *weight* is its square divided by the number of values that it spans. That's just what losing it adds to the squared error, so the lightest are discarded first. A difference of 0 costs nothing.
@@ -109,21 +109,27 @@ These hold for every series, length and budget, however often the budget was cha
 - An overview has `count` spans, or one for each value if that's fewer. Span `i` of `n` starts at `size * i / n`, rounded down. The spans cover the series with no gap or overlap, and their widths differ by at most 1.
 - `set_budget` refuses a negative budget, and a higher one when the squared error is above 0, and no other. A refusal changes nothing. Otherwise the heaviest details that fit are kept, and the error grows by just the weight of the rest. The size and the total never change.
 - Two synopses that have the same values and now have the same budget give the same answers and the same save. So after a change, then and after more adds, a synopsis can't be told from one that had that budget from the start.
-- Given a starting budget of at least 0 and a `count` of at least 1, every method of a Synopsis ends, and none panics on any values or indexes, unless you add to a series that already has 2^63 - 1 values. That doesn't cover running out of memory, which includes keeping more than the 2^32 - 1 details that a Map can hold.
+- Every method of a Synopsis ends, and none panics, unless you:
+  - start with a negative budget, or ask for an overview of fewer than one span
+  - add to a series whose size is already 2^63 - 1
+  - run out of memory, which includes keeping more than 2^32 - 1 details.
 - A Fraction's `of`, `plus`, `minus`, `to_int` and comparisons are exact, and `round` gives the nearest whole number, with a half going to the even one. `plus`, `minus` and `round` answer whenever a Fraction can hold the answer, which is from -2^191 to just under 2^191.
 - `Fraction.of` and `to_int` never panic, and nor does writing a Fraction as text, short of running out of stack.
 
 ### Saved and restored synopses
 - Every synopsis can be saved, and its save is accepted. That includes one that came from false contents.
-- The restored synopsis has the same budget, size, total, estimates, range sums, overviews, details, squared error and save as the original. That stays so each time that `add` gives both the same value, or `set_budget` the same budget, which both take or both refuse. So **all that's proved above carries over to a synopsis restored from a true save**, however often that's done. It follows from these claims one step at a time. No single claim compares a restored synopsis with the values from before its save, since it doesn't have them.
+- The restored synopsis has the same budget, size, total, estimates, range sums, overviews, details, squared error and save as the original.
+- That stays so each time that `add` gives both the same value, or `set_budget` the same budget, which both take or both refuse. So, step by step, **all that's proved above carries over to a synopsis restored from a true save**, however often that's done.
 - A save that's cut short, has bytes after its end or has one byte changed is refused.
 - `restore` ends and doesn't panic, whatever the bytes, short of running out of memory.
 - **Whatever bytes a synopsis came from,** even false ones, the claims above that don't mention the series' values still hold:
-  - Its methods end and don't panic, within the same limits.
+  - Its methods end and don't panic, with the same exceptions. A false size can bring on the last two of those.
   - Its estimates, range sums, overviews and total agree with each other, and each value that's added changes the total by just that much.
   - It has no more details than its budget, and its error isn't negative, and is 0 while there's room. No detail is repeated or 0, and each has a place in the series. Each sum and difference is within what that many Ints can reach.
   - A change of budget is refused or carried out by the same rules.
   - No detail that it discards after the restore outweighs one that it keeps, and the error grows by just their weight.
+
+**Less is proved of `add_all` after a restore.** It's proved to give the right size and total, and to end without a panic, with the same exceptions. That it keeps the same details and error as adding the values one at a time is only tested.
 
 The claims are in wavelet.stet, proved.stet and fraction.stet. rebuilt.stet defines the estimates that they refer to, and loss.stet defines the error. sound.stet says what holds of every synopsis, and recorded.stet what holds of one that has seen its whole series. determined.stet shows that the values and the budget decide all that it holds.
 
@@ -134,7 +140,8 @@ The claims are in wavelet.stet, proved.stet and fraction.stet. rebuilt.stet defi
 ## What's only tested
 - What a Fraction's text says, and its `to_float()` and a span's `mean()`, including that those two don't panic. All three are tested over a Fraction's whole range, and the mean on spans up to the widest.
 - That a save's bytes are the ones that FORMAT.md describes, and that they stay within the limits on their size.
-- That `add_all` leaves a restored synopsis with the same save as adding its values one at a time.
-- Which reason a refusal of bytes or of a budget gives, and that a faulty writer's impossible contents are refused. What's proved is that no restored synopsis holds them.
+- The details and the error that `add_all` leaves in a restored synopsis, as said above.
+- Which reason a refusal of bytes or of a budget gives.
+- That a save with a good checksum is refused if its numbers break the limits in FORMAT.md. What's proved is that every restored synopsis keeps to those limits.
 
 Tests also compare the answers with a slow model that holds the whole series. One script checks the error, the save and changes of budget on ten million values, and another builds the example above as an importer would. The times above, that restoring takes memory in proportion to its bytes, and that a lower budget frees memory, were measured by hand, and nothing checks them.
