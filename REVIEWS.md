@@ -17,3 +17,38 @@ All of it went through programs that import the package. The first four were com
 - The text, rounding, float and mean of 20,000 Fractions, from 2^-20 to about 2^190 and of either sign.
 - Time and memory on ten shapes of series, each of ten million values with up to two million details. That included 200,000 cuts of one, and changes of budget between adds. No step took over 1.2 s, and the saves kept to their limits. Thirty synopses that were each cut from about 300,000 details to 100 peaked at 57 MB in all.
 - The other gaps that the documents name, which behave as they say: numbers that contradict each other, an estimate outside the values' range, a negative starting budget and `overview(0)`.
+
+## 2027-01-07, at 73cae88
+A second review, of what the first left out. It found one bug, which stops an importer's release. It saw no wrong answer, panic or slow case.
+
+### Bugs
+1. **A program that claims its call of `restore` never panics can't be released.** Make a program with `stet new app tool empty`, add the package as README.md says, and run `stet release` on this src/main.stet:
+
+   ```stet
+   import local/wavelet { Synopsis }
+
+   fn opens(bytes: [u8]) -> Bool {
+     claim never panics
+
+     _ = Synopsis.restore(bytes) catch _ { return false }
+     true
+   }
+
+   fn main() { Console.print("{opens(Synopsis.new(1).save())}") }
+   ```
+
+   - **The right answer:** it's released. README.md lists as proved that "`restore` ends and doesn't panic, whatever the bytes". The same claim is accepted around `add`, `add_all`, `set_budget`, `total`, `value_at`, `range_sum`, `overview`, `squared_error`, `details` and `save`, each called on a new synopsis.
+   - **What it did:** `release: FAILED: the claim at deps/local.wavelet/wavelet.stet:62 isn't proved`, with "The search reached its limit at contents.stet:298". `stet prove --thorough --fresh` fails there too, though it passes in the package's own folder. `stet prove deps` passes in the program, and the release still fails afterward. A program that calls `restore` and claims nothing about it is released, and works.
+
+### For the owner to decide
+The first review's two questions are still open. There's one more:
+1. **Should the package be usable from a file that says `must not panic`?** Such a file's release is refused if it calls `value_at`, `range_sum`, `overview` or `set_budget`, with messages such as "`value_at` may panic", though README.md calls it proved that they don't. `add` and `add_all`, which can panic on a full series, are refused too, and `restore` fails as above. README.md doesn't promise that this line works, nor warn that it doesn't.
+
+### What was tried
+- The ticket's seven cases, in an importer's development build and its release. Each gave the ticket's numbers.
+- Rule 15's "on any machine": 600 random runs of `add_all`, `add`, restores and lower budgets, with ties and values near 2^53 and an Int's limits. A development build, a release, JavaScript and Wasm printed the same saves, sums, errors, roundings and floats, and those matched an exact model in Python.
+- A real series of 2^32 + 5 values, all the highest Int but for three of the lowest, which was then saved and restored. Its total and last eight values were exact, and so was its error after a cut to a budget of 0. It took 43 s.
+- The speed of questions, on ten million values with up to ten million details. A million estimates took at most 1.3 s, an overview of a million spans with their means and text 0.6 s, and `details()` 2.6 s.
+- Six saves of about 300,000 details, with middles chosen to collide under common hashes, and 24 budgets at or near a power of two with constant evictions. None was slow.
+- Synopses kept in a Map, shared through `Frozen` and filled by three tasks at once, and a million adds inside an importer's own test.
+- Getting around the rules from an importer, by writing `size`, reaching private fields and functions or reading `values`. None of it compiles.
