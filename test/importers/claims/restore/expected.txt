@@ -1,0 +1,4 @@
+the sample: true
+an empty synopsis: true
+no bytes: false
+cut short: false
