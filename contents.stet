@@ -2,7 +2,7 @@
 // number means.
 
 import ./aligned { aligned_middle_is_wide, is_aligned, next_run_is_aligned }
-import ./block { Block, Detail, is_in_order, lines_up, one_per_level, reach, weigh }
+import ./block { Block, Detail, is_in_order, lines_up, one_per_level, reach, weigh, weight_of }
 import ./energy { energy, most_per_value }
 import ./fraction { Fraction, product, units_in_one }
 import ./shortlist { Shortlist }
@@ -117,6 +117,16 @@ internal fn read(numbers: [i128]) -> Contents? {
 
   if details.size > budget or error < Fraction.of(0) { return none }
   if details.size < budget and error != Fraction.of(0) { return none }
+  prove every original: Contents {
+    if is_written(numbers, original) {
+      energy(blocks, details) + error.units() <= size * most_per_value()
+    }
+  } by {
+    prove energy(blocks, details) == energy(blocks, original.kept.items())
+    prove energy(blocks, original.kept.items()) + error.units()
+      == energy(blocks, original.kept.seen()) + original.kept.inherited_weight.units()
+  }
+
   if is_too_heavy(size, blocks, details, error) { return none }
 
   prove every block in blocks {
@@ -288,9 +298,14 @@ fn is_too_heavy(size: Int, blocks: [Block], details: [Detail], error: Fraction) 
   claim result == (energy(blocks, details) + error.units() > size * most_per_value())
   claim never panics
 
-  weights = [error]
-    + blocks.map(block => weigh(block.sum, block.level))
-    + details.map(detail => detail.weight)
+  of_blocks = blocks.map(block => weigh(block.sum, block.level))
+  of_details = details.map(detail => detail.weight)
+
+  // Unless each list's sum is proved by itself, an importer's search gives up on their total.
+  prove of_blocks.sum(weight => weight.units())
+    == blocks.sum(block => weight_of(block.sum, block.level))
+  prove of_details.sum(weight => weight.units()) == details.sum(detail => detail.weight.units())
+  weights = [error] + of_blocks + of_details
 
   // The weights are taken away one at a time, since their sum may not fit in a Fraction.
   var room = product(units_in_one * size, 1 << 126)
