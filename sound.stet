@@ -54,6 +54,9 @@ pub proof fn pair_can_be_joined(
   middle_tells_its_level(left.start, left.level + 1)
   pairing_adds_nothing(left.sum, right.sum, left.level)
   prove rest.sum(block => weight_of(block.sum, block.level)) >= 0
+  prove weight_of(left.sum - right.sum, left.level + 1)
+    <= (rest + [left, right]).sum(block => weight_of(block.sum, block.level))
+  prove energy(rest + [left, right], kept.seen()) + kept.inherited_weight.units() <= 1 << 253
 }
 
 pub proof fn joining_is_sound(
@@ -71,6 +74,9 @@ pub proof fn joining_is_sound(
   require detail.contrasts(left, right), after.follows(before, detail)
 
   claim is_sound(rest + [joined], after, size)
+
+  prove after.seen().sum(seen => seen.weight.units())
+    <= (before.seen() + [detail]).sum(seen => seen.weight.units())
 
   pair_can_be_joined(rest, left, right, before, size)
   joining_keeps_line(rest, left, right, joined, size)
