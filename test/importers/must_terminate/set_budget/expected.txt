@@ -1,0 +1,2 @@
+total 45, error 6.5
+1..3: 12.5
