@@ -242,7 +242,9 @@ internal fn Shortlist.set_budget(edit self, budget: Budget) {
 fn Shortlist.discard_lightest(edit self) {
   proved require @details.size > 0 and @total_weight() <= 1 << 253
 
-  claim @is_cut_from(old self) and @details.size == old @details.size - 1
+  // This stands alone, since an importer's `must terminate` can only use a short claim.
+  claim @details.size == old @details.size - 1
+  claim @is_cut_from(old self)
   claim @total_weight() == (old self).total_weight()
   claim never panics
 
