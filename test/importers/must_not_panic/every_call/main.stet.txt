@@ -1,0 +1,20 @@
+import ./common { shown }
+import ./safe
+
+fn main() {
+  // The safe file's proofs rely on all that can change a synopsis, so this program does all of it.
+  var original = safe.start(2)
+  original.add(9)
+  original.add_all([7, 3, 6, 20])
+
+  var synopsis = safe.start(0)
+  Console.print(safe.restore(edit synopsis, safe.save(original)))
+  Console.print(safe.set_budget(edit synopsis, 1))
+
+  (size, budget, total, error, details) = safe.describe(synopsis)
+  Console.print("size {size}, budget {budget}, total {total}, details {details.size}")
+  Console.print("error {error}, against 7 {safe.compare(error, 7)}, an Int {safe.is_int(error)}")
+  (value, sum) = safe.estimate(synopsis, 1, 3)
+  Console.print("value {shown(value)}, sum {shown(sum)}")
+  Console.print("overview {safe.overview(synopsis, 2).map(span => span.sum)}")
+}
