@@ -1,6 +1,8 @@
 // Says where a run of 2^level values can start, so that a detail's middle is enough to place it.
 // This file is only for proofs.
 
+import ./limits { highest_int }
+
 pub spec fn is_aligned(position: Int, level: Int) -> Bool {
   opaque
 
@@ -11,7 +13,7 @@ pub spec fn is_aligned(position: Int, level: Int) -> Bool {
 pub spec fn level_at(middle: Int) -> Int {
   claim 1 <= result <= 65
 
-  if 0 < middle <= Int.max_value() { middle.trailing_zeros() + 1 } else { 1 }
+  if 0 < middle <= highest_int { middle.trailing_zeros() + 1 } else { 1 }
 }
 
 pub proof fn next_run_is_aligned(start: Int, level: Int, smaller: Int) {
@@ -20,7 +22,7 @@ pub proof fn next_run_is_aligned(start: Int, level: Int, smaller: Int) {
 }
 
 pub proof fn middle_tells_its_level(start: Int, level: Int) {
-  require is_aligned(start, level), 1 <= level <= 62, start + (1 << level) <= Int.max_value()
+  require is_aligned(start, level), 1 <= level <= 62, start + (1 << level) <= highest_int
 
   spec middle = start + (1 << (level - 1))
   claim level_at(middle) == level
@@ -28,6 +30,6 @@ pub proof fn middle_tells_its_level(start: Int, level: Int) {
 }
 
 pub proof fn aligned_middle_is_wide(middle: Int, level: Int) {
-  require is_aligned(middle, level), 0 < middle <= Int.max_value()
+  require is_aligned(middle, level), 0 < middle <= highest_int
   claim level_at(middle) > level
 }

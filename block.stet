@@ -2,6 +2,7 @@
 
 import ./aligned { level_at }
 import ./fraction { Fraction, product, units_in_one }
+import ./limits { highest_int, lowest_int, widest_gap }
 
 // A series is counted in an Int, so its largest block has 2^62 values.
 pub type Level = Int where 0 <= it <= 62
@@ -38,7 +39,7 @@ pub spec fn Detail.is_possible(self, size: Int) -> Bool {
     and @start + half == @middle
     and @middle + half == @end
     and @end <= size
-    and -half * u64.max_value() <= @difference <= half * u64.max_value()
+    and -half * widest_gap <= @difference <= half * widest_gap
     and @weight.units() == weight_of(@difference, level)
 }
 
@@ -73,7 +74,7 @@ pub spec fn Block.summarizes(self, values: [Int]) -> Bool {
 
 // Whether `count` Ints could have this sum.
 pub spec fn is_possible_sum(sum: Int, count: Int) -> Bool {
-  Int.min_value() * count <= sum <= Int.max_value() * count
+  lowest_int * count <= sum <= highest_int * count
 }
 
 pub spec fn Block.is_possible(self) -> Bool { is_possible_sum(@sum, 1 << @level) }
@@ -146,7 +147,7 @@ pub fn join(left: Block, right: Block) -> Block {
 // Returns what `join` forgets about two neighbors.
 internal fn contrast(left: Block, right: Block) -> Detail {
   proved require left.level == right.level and right.start == left.start + (1 << left.level)
-  proved require left.level < 62 and right.start + (1 << right.level) <= Int.max_value()
+  proved require left.level < 62 and right.start + (1 << right.level) <= highest_int
   proved require left.is_possible() and right.is_possible()
 
   claim every values: [Int] {

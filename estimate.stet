@@ -3,6 +3,7 @@
 import ./aligned { is_aligned, middle_tells_its_level }
 import ./block { Block, first_blocks_are_possible, per_value, reach, share_of }
 import ./fraction { Fraction, product, units_in_one }
+import ./limits { highest_int }
 import ./rebuilt {
   excess, rebuild, rebuild_block, starts_with_first_blocks, sum_of_prefix, whole_blocks_are_exact,
 }
@@ -52,8 +53,8 @@ internal fn sum_before(blocks: [Block], kept: Shortlist, position: Int) -> Fract
 // each level can be cut.
 fn sum_inside(block: Block, kept: Shortlist, position: Int) -> Fraction {
   proved require block.is_possible() and is_aligned(block.start, block.level)
-  proved require 0 <= block.start <= position < block.start + (1 << block.level) <= Int.max_value()
-  proved require every detail in kept.seen() { detail.is_possible(Int.max_value()) }
+  proved require 0 <= block.start <= position < block.start + (1 << block.level) <= highest_int
+  proved require every detail in kept.seen() { detail.is_possible(highest_int) }
 
   spec wanted = rebuild_block(block, kept)[..position - block.start].sum()
   claim result.units() == wanted
@@ -79,7 +80,7 @@ fn sum_inside(block: Block, kept: Shortlist, position: Int) -> Fraction {
     half = 1 << (level - 1)
     middle = start + half
     proof middle_tells_its_level(start, level)
-    proof kept_difference_fits(kept, Int.max_value(), middle)
+    proof kept_difference_fits(kept, highest_int, middle)
     share = per_value(kept.difference_at(middle) else 0, level)
     prove share == share_of(kept.difference_or_zero(middle), level)
 

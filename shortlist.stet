@@ -240,7 +240,7 @@ internal fn Shortlist.set_budget(edit self, budget: Budget) {
 
 // The budget comes down to the details that are left, since a shortlist that has lost one is full.
 fn Shortlist.discard_lightest(edit self) {
-  proved require @details.size > 0 and @total_weight() <= 1 << 253
+  proved require @items().size > 0 and @total_weight() <= 1 << 253
 
   // This stands alone, since an importer's `must terminate` can only use a short claim.
   claim @details.size == old @details.size - 1

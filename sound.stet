@@ -6,10 +6,11 @@ import ./block {
   Block, Detail, is_join, joining_keeps_line, lines_up, only_last_may_pair, weight_of,
 }
 import ./energy { energy, most_per_value, pairing_adds_nothing }
+import ./limits { highest_int, lowest_int, widest_gap }
 import ./shortlist { Shortlist }
 
 pub spec fn is_sound(blocks: [Block], kept: Shortlist, size: Int) -> Bool {
-  0 <= size <= Int.max_value()
+  0 <= size <= highest_int
     and lines_up(blocks, size)
     and (every block in blocks { block.is_possible() and is_aligned(block.start, block.level) })
     and (every detail in kept.seen() { detail.is_possible(size) })
@@ -21,8 +22,8 @@ pub spec fn is_sound(blocks: [Block], kept: Shortlist, size: Int) -> Bool {
 }
 
 pub proof fn new_value_is_sound(blocks: [Block], kept: Shortlist, single: Block) {
-  require is_sound(blocks, kept, single.start), single.start < Int.max_value()
-  require single.level == 0, Int.min_value() <= single.sum <= Int.max_value()
+  require is_sound(blocks, kept, single.start), single.start < highest_int
+  require single.level == 0, lowest_int <= single.sum <= highest_int
 
   claim is_sound(blocks + [single], kept, single.start + 1)
 }
@@ -106,7 +107,7 @@ pub proof fn cutting_is_sound(blocks: [Block], before: Shortlist, after: Shortli
 pub proof fn kept_difference_fits(kept: Shortlist, size: Int, middle: Int) {
   require every detail in kept.seen() { detail.is_possible(size) }
 
-  spec most = (1 << (level_at(middle) - 1)) * u64.max_value()
+  spec most = (1 << (level_at(middle) - 1)) * widest_gap
   claim -most <= kept.difference_or_zero(middle) <= most
 
   if kept.has(middle) {

@@ -186,7 +186,8 @@ fn has_pair(blocks: [Block]) -> Bool {
 // `values`.
 fn join_pair(edit blocks: List<Block>, edit kept: Shortlist, values: ProofOnly<List<Int>>) {
   spec size = reach(old blocks, old blocks.size)
-  proved require has_pair(blocks) and only_last_may_pair(blocks) and is_sound(blocks, kept, size)
+  proved require blocks.size >= 2 and blocks[blocks.size - 2].level == blocks[blocks.size - 1].level
+  proved require only_last_may_pair(blocks) and is_sound(blocks, kept, size)
 
   claim blocks.size == old blocks.size - 1 and kept.budget == old kept.budget
   claim only_last_may_pair(blocks) and is_sound(blocks, kept, size)
