@@ -306,6 +306,9 @@ pub fn Synopsis.overview(self, count: SpanCount) -> List<Span> {
     invariant every span in spans { span.sums_up(@estimates()) }
     invariant every span in spans { 0 <= span.end - span.start - @size / parts <= 1 }
 
+    // An importer's `must not panic` needs this to see that a span's sum can't overflow.
+    invariant estimate.is_within(before_start.units(), 1 << 200)
+
     proof boundaries_are_even(@size, parts, part)
     end = Int(i128(@size) * (part + 1) / parts)
     before_end = @sum_before(end)
