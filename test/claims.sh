@@ -1,3 +1,3 @@
 #!/bin/sh
-# Releases programs that claim that their calls of the package end and never panic.
-exec test/importers/release.sh test/importers/claims
+# Releases programs that claim that restoring ends and never panics.
+exec test/importers/release.sh claims/restore claims/restore_and_add

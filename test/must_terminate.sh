@@ -1,3 +1,3 @@
 #!/bin/sh
 # Releases programs that call the package and say `must terminate`.
-exec test/importers/release.sh test/importers/must_terminate
+exec test/importers/release.sh must_terminate/set_budget must_terminate/every_call

@@ -1,5 +1,5 @@
 #!/bin/sh
-# Makes each folder in $1 a new program that adds the package, as a user would. It has to be
+# Makes each folder that's named a new program that adds the package, as a user would. It has to be
 # released, and the release has to print what's in the folder's expected.txt.
 #
 # The sources end in .stet.txt to keep them out of the package, where a `must` line would cover all
@@ -10,10 +10,10 @@ package=$PWD
 scratch=$(mktemp -d)
 trap 'rm -rf "$scratch"' EXIT
 
-for folder in "$package/$1"/*; do
-  name=$(basename "$folder")
-  echo "Releasing $1/$name"
-  mkdir "$scratch/$name"
+for name in "$@"; do
+  echo "Releasing $name"
+  folder=$package/test/importers/$name
+  mkdir -p "$scratch/$name"
   cd "$scratch/$name"
   stet new . tool empty
   stet add "$package" local/wavelet
