@@ -17,4 +17,9 @@ fn main() {
   (value, sum) = safe.estimate(synopsis, 1, 3)
   Console.print("value {shown(value)}, sum {shown(sum)}")
   Console.print("overview {safe.overview(synopsis, 2).map(span => span.sum)}")
+
+  // A guard is proved for all of a program's calls at once. So these mustn't share one with the
+  // safe file's.
+  Console.print("{error.plus(error)}, {error.minus(error.round())}, {error.to_float()}")
+  Console.print("means {synopsis.overview(3).map(span => span.mean())}")
 }
