@@ -317,7 +317,7 @@ fn is_too_heavy(size: Int, blocks: [Block], details: [Detail], error: Fraction) 
 
     prove weights[index + 1..].sum(later => later.units()) >= 0
     if weight > room { return true }
-    room = room.minus(weight)
+    room = room.small_minus(weight)
   }
 
   false

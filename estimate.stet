@@ -36,10 +36,10 @@ internal fn sum_before(blocks: [Block], kept: Shortlist, position: Int) -> Fract
       prove blocks[..index + 1][..index] == blocks[..index]
       prove rebuild(blocks[..index + 1], kept) == before + inside
       prove estimates[..position] == before + inside[..position - block.start]
-      return sum.plus(sum_inside(block, kept, position))
+      return sum.small_plus(sum_inside(block, kept, position))
     }
 
-    sum = sum.plus(Fraction.of(block.sum))
+    sum = sum.small_plus(Fraction.of(block.sum))
   }
 
   proof first_blocks_are_possible(blocks, size, blocks.size)
@@ -87,7 +87,7 @@ fn sum_inside(block: Block, kept: Shortlist, position: Int) -> Fraction {
     // Most details aren't kept, and skipping those makes a query about twice as fast.
     if share != 0 {
       proof product_is_bounded(share, half - (position - middle).abs())
-      sum = sum.plus(product(share, half - (position - middle).abs()))
+      sum = sum.small_plus(product(share, half - (position - middle).abs()))
     }
 
     if position >= middle { start = middle }

@@ -53,26 +53,51 @@ internal fn product(units: i128, factor: i128) -> Fraction {
 pub fn Fraction.plus(self, other: Fraction) -> Fraction {
   claim result.units() == @units() + other.units()
 
-  low = i128(@low) + other.low
-  middle = i128(@middle) + other.middle + (low >> 64)
-  Fraction {
-    high: add_with_carry(@high, other.high, middle >> 64),
-    middle: u64.wrap(middle),
-    low: u64.wrap(low),
-  }
+  (carry, middle, low) = add_lower_words(self, other)
+  Fraction { high: add_with_carry(@high, other.high, carry), middle, low }
 }
 
 pub fn Fraction.minus(self, other: Fraction) -> Fraction {
   claim result.units() == @units() - other.units()
 
-  low = i128(@low) - other.low
-  middle = i128(@middle) - other.middle + (low >> 64)
-  Fraction {
-    // Subtracting a word is adding its complement and 1, which a borrow takes back.
-    high: add_with_carry(@high, -1 - other.high, 1 + (middle >> 64)),
-    middle: u64.wrap(middle),
-    low: u64.wrap(low),
-  }
+  // Subtracting a word is adding its complement and 1, which a borrow takes back.
+  (borrow, middle, low) = subtract_lower_words(self, other)
+  Fraction { high: add_with_carry(@high, -1 - other.high, 1 + borrow), middle, low }
+}
+
+// Whether the number is within a quarter of a Fraction's range, as all of a synopsis's are.
+internal spec fn Fraction.is_small(self) -> Bool { -(1 << 253) <= @units() <= 1 << 253 }
+
+// A synopsis uses this and `small_minus`, which can't overflow. If it shared the guards of `plus`
+// and `minus`, `must not panic` would refuse it in any program that did arithmetic of its own.
+internal fn Fraction.small_plus(self, other: Fraction) -> Fraction {
+  proved require @is_small() and other.is_small()
+  claim result.units() == @units() + other.units()
+
+  (carry, middle, low) = add_lower_words(self, other)
+  Fraction { high: @high + other.high + carry, middle, low }
+}
+
+internal fn Fraction.small_minus(self, other: Fraction) -> Fraction {
+  proved require @is_small() and other.is_small()
+  claim result.units() == @units() - other.units()
+
+  (borrow, middle, low) = subtract_lower_words(self, other)
+  Fraction { high: @high - other.high + borrow, middle, low }
+}
+
+// Returns a carry of 0 or 1, and the sum's middle and low words.
+fn add_lower_words(a: Fraction, b: Fraction) -> (i128, u64, u64) {
+  low = i128(a.low) + b.low
+  middle = i128(a.middle) + b.middle + (low >> 64)
+  (middle >> 64, u64.wrap(middle), u64.wrap(low))
+}
+
+// Returns a borrow of 0 or -1, and the difference's middle and low words.
+fn subtract_lower_words(a: Fraction, b: Fraction) -> (i128, u64, u64) {
+  low = i128(a.low) - b.low
+  middle = i128(a.middle) - b.middle + (low >> 64)
+  (middle >> 64, u64.wrap(middle), u64.wrap(low))
 }
 
 // Adds two words and a carry of 0 or 1. The order is chosen so that no step overflows unless the

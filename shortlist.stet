@@ -200,10 +200,10 @@ internal fn Shortlist.offer(edit self, detail: Detail) {
     prove @has(evicted.middle) and not @has(detail.middle)
     _ = @differences.swap_remove(evicted.middle)
     @differences[detail.middle] = detail.difference
-    @discarded_weight = @discarded_weight.plus(evicted.weight)
+    @discarded_weight = @discarded_weight.small_plus(evicted.weight)
     @discarded = proof_only(@discarded + [evicted])
   } else {
-    @discarded_weight = @discarded_weight.plus(detail.weight)
+    @discarded_weight = @discarded_weight.small_plus(detail.weight)
     @discarded = proof_only(@discarded + [detail])
   }
 }
@@ -255,7 +255,7 @@ fn Shortlist.discard_lightest(edit self) {
   prove every other in @items() { other.middle != lightest.middle }
   prove @has(lightest.middle)
   _ = @differences.swap_remove(lightest.middle)
-  @discarded_weight = @discarded_weight.plus(lightest.weight)
+  @discarded_weight = @discarded_weight.small_plus(lightest.weight)
   @discarded = proof_only(@discarded + [lightest])
   @budget = @details.size
 }

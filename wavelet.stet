@@ -270,7 +270,7 @@ pub fn Synopsis.range_sum(self, start: Int, end: Int) -> Fraction? {
     sum_in_units(@values, start, end)
   }
 
-  @sum_before(end).minus(@sum_before(start))
+  @sum_before(end).small_minus(@sum_before(start))
 }
 
 // Divides the series into `count` spans, whose widths differ by at most 1. A series that's too
@@ -312,7 +312,7 @@ pub fn Synopsis.overview(self, count: SpanCount) -> List<Span> {
     proof boundaries_are_even(@size, parts, part)
     end = Int(i128(@size) * (part + 1) / parts)
     before_end = @sum_before(end)
-    spans.push(Span { start, end, sum: before_end.minus(before_start) })
+    spans.push(Span { start, end, sum: before_end.small_minus(before_start) })
     (start, before_start) = (end, before_end)
   }
 
