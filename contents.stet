@@ -109,6 +109,8 @@ internal fn read(numbers: [i128]) -> Contents? {
   }
 
   details = try read_details(size, numbers[sums_at + blocks.size..])
+
+  // A true save gives back the details that were kept, and the error.
   prove every original: Contents {
     if is_written(numbers, original) {
       is_permutation(details, original.kept.items()) and error == original.kept.discarded_weight
@@ -117,6 +119,8 @@ internal fn read(numbers: [i128]) -> Contents? {
 
   if details.size > budget or error < Fraction.of(0) { return none }
   if details.size < budget and error != Fraction.of(0) { return none }
+
+  // A true save isn't too heavy, since its error is the weight of the details that it left out.
   prove every original: Contents {
     if is_written(numbers, original) {
       energy(blocks, details) + error.units() <= size * most_per_value()
@@ -222,6 +226,7 @@ fn read_blocks(size: Int, numbers: [i128]) -> List<Block>? {
       next_run_is_aligned(previous.start, previous.level, block.level + 1)
     }
 
+    // The block stands for the highest bit of the size that's left.
     prove is_bit_of(block, size)
     blocks.push(block)
     start = block.end()

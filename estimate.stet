@@ -26,6 +26,7 @@ internal fn sum_before(blocks: [Block], kept: Shortlist, position: Int) -> Fract
     invariant 0 <= reach(blocks, index) <= position
     invariant sum.units() == blocks[..index].sum(done => done.sum) * units_in_one
 
+    // Whole blocks sum to what that many Ints could, so adding one more can't overflow.
     proof first_blocks_are_possible(blocks, size, index)
     proof first_blocks_are_possible(blocks, size, index + 1)
     prove is_within(sum.units(), 1 << 190)

@@ -340,7 +340,6 @@ pub proof fn cut_still_accounts(before: Shortlist, after: Shortlist, middle: Int
 
   if after.has(middle) {
     prove any detail in after.items() { detail.middle == middle }
-    prove any detail in before.seen() { detail.middle == middle }
   }
 }
 
@@ -373,7 +372,6 @@ proof fn leaders_come_first(leaders: [Detail], rest: [Detail], all: [Detail]) {
 
   if leaders.size > 0 {
     prove every other in leaders[1..] + rest { ranks_below(other, leaders[0]) }
-    prove leaders[0] == all[0]
     leaders_come_first(leaders[1..], rest, all[1..])
   }
 }

@@ -54,10 +54,8 @@ pub proof fn pair_can_be_joined(
 
   middle_tells_its_level(left.start, left.level + 1)
   pairing_adds_nothing(left.sum, right.sum, left.level)
-  prove rest.sum(block => weight_of(block.sum, block.level)) >= 0
   prove weight_of(left.sum - right.sum, left.level + 1)
     <= (rest + [left, right]).sum(block => weight_of(block.sum, block.level))
-  prove energy(rest + [left, right], kept.seen()) + kept.inherited_weight.units() <= 1 << 253
 }
 
 pub proof fn joining_is_sound(
@@ -125,6 +123,5 @@ pub proof fn parts_are_small(blocks: [Block], kept: Shortlist, size: Int) {
 
   prove blocks.sum(block => weight_of(block.sum, block.level)) >= 0
   prove kept.items().sum(detail => detail.weight.units()) >= 0
-  prove kept.discarded.sum(detail => detail.weight.units()) >= 0
   prove kept.discarded_weight.units() <= size * most_per_value()
 }

@@ -126,7 +126,6 @@ pub fn Synopsis.set_budget(edit self, budget: Int) fails BudgetRefusal {
 
   if budget < 0 { fail :negative(budget) }
   prove error >= 0
-  proof fraction.compares_by_value(@squared_error(), Fraction.of(0))
 
   // What was discarded can't come back, so the new room could go to lighter details than those. And
   // until it was filled, a save would be refused as damaged.
