@@ -1,12 +1,7 @@
 # Notes
 
 ## Open questions
-- **Should a budget be allowed to go up once a detail has been discarded?** The ticket allows any change, but for now that one is refused, since it would break rules that the ticket doesn't name. A discarded detail can't come back. Take 9, 7, 3, 6, 20 with a budget of 2, which has an error of 2, and raise it to 3:
-  - It would have an error while it has room (rule 4), so its own save would be refused as damaged (rule 12).
-  - Its save would differ from that of the same values with a budget of 3 (rule 15).
-  - Adding 21 would keep a detail that weighs 0.5, when one that weighs 2 was discarded (rule 3, and SPEC.md).
-
-  So a series that's getting busier can only be given more room while its squared error is still 0. To allow it later, rules 2, 3, 4, 15 and 19 would have to say less, and saves would need a new version.
+None.
 
 ## Rules that must always hold
 1. The overall sum is exactly the sum of what I added, whatever my budget is.
@@ -31,6 +26,8 @@
 20. No change of budget alters the size or the total, or makes the package crash or hang.
 21. A change of budget that's refused leaves the synopsis as it was.
 22. The time that a change of budget takes depends on the details kept, and not on the series' length or on how large the budget is.
+23. Where README.md calls it proved that a synopsis's method ends or doesn't panic, my own program can claim the same of its call, and be released.
+24. With the calls that README.md allows under `must not panic` or `must terminate`, my program is released, whatever synopsis and bytes it's given, and whichever of the package's calls its other files make.
 
 ## Other rules
 - Of two details that weigh the same, the one whose middle comes earlier is kept.

@@ -90,6 +90,24 @@ A `Refusal` prints as a sentence, and is one of these:
 
 **False contents may be accepted.** The checksum catches accidents, but a faulty or dishonest writer can put a good one on false numbers, and those can't always be told from true ones. Such a synopsis gives false answers, such as a wrong error, or a value of 2.5 with an error of 0. You can still ask it questions, add to it, save it and restore it. But **its size may be false too**, so check `size` if you don't trust the writer. At 2^63 - 1 the next add panics, and an overview with a span for each value can use up your memory.
 
+## In a program that mustn't crash or hang
+Your program can ask for the package's guarantees, and its release then proves them for any synopsis and bytes.
+
+| Calls | Under `must not panic` | Under `must terminate` |
+|-|-|-|
+| `size`, `total`, `budget`, `set_budget`, `value_at`, `range_sum`, `squared_error`, `details`, `save`, `Synopsis.restore` | Allowed | Allowed |
+| `Synopsis.new`, `overview` | Allowed, if your code shows that the budget isn't negative and the count is at least 1. The types `Budget` and `SpanCount` say so. | Allowed |
+| `Fraction.of`, `to_int`, comparing Fractions, and a refusal's text | Allowed | Allowed |
+| `add`, `add_all` | May be refused, since they panic on a full series | Allowed |
+| `plus`, `minus`, `round` | May be refused, since they panic beyond a Fraction's range | Allowed |
+| A Fraction's text, `to_float` and a span's `mean` | May be refused, since not every panic in them is ruled out by a proof | Allowed |
+
+Put the calls that may be refused in another file, which the one that says `must not panic` doesn't import.
+
+A function of yours can also say `claim never panics` and `claim terminates` when it calls any method of a Synopsis. To claim the first of `add` or `add_all`, test that there's room, as in `if synopsis.size < Int.max_value() { synopsis.add(value) }`.
+
+None of these covers running out of memory. A first release that proves them took up to about 40 seconds.
+
 ## How it works
 Neighboring values are paired into a sum and a difference, then neighboring sums are paired, and so on. At most one sum waits for a partner at each scale, so a series of 13 values is held as blocks of 8, 4 and 1, with no padding. Each difference is a *detail*, whose *weight* is its square divided by the number of values that it spans. That's just what losing it adds to the squared error, so the lightest are discarded first. A difference of 0 costs nothing.
 
@@ -144,4 +162,4 @@ The claims are in wavelet.stet, proved.stet and fraction.stet. rebuilt.stet defi
 - Which reason a refusal of bytes or of a budget gives.
 - That a save with a good checksum is refused if its numbers break the limits in FORMAT.md. What's proved is that every restored synopsis keeps to those limits.
 
-Tests also compare the answers with a slow model that holds the whole series. One script checks the error, the save and changes of budget on ten million values, and another builds the example above as an importer would. The times above, that restoring takes memory in proportion to its bytes, and that a lower budget frees memory, were measured by hand, and nothing checks them.
+Tests also compare the answers with a slow model that holds the whole series. One script checks the error, the save and changes of budget on ten million values, and another builds the example above as an importer would. Others release the programs in test/importers, with no saved proofs, to show that the claims and the `must` lines that are allowed above are accepted. The times above, that restoring takes memory in proportion to its bytes, and that a lower budget frees memory, were measured by hand, and nothing checks them.
