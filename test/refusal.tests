@@ -1,9 +1,7 @@
 // Checks which bytes are refused, and why.
 
 import wavelet { Synopsis }
-import ./helpers { high, low, sealed, synopsis_of, written }
-
-fn sample() -> List<u8> { synopsis_of([9, 7, 3, 6, 20], budget: 2).save() }
+import ./helpers { high, low, sample, sealed, written }
 
 test "a save that's cut short is refused" {
   size = each(0..sample().size)

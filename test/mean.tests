@@ -2,7 +2,8 @@
 // are exact, and are worked out without dividing.
 
 import big { Integer }
-import wavelet { Fraction, Span, Synopsis }
+import wavelet { Fraction, Span }
+import ./helpers { synopsis_of }
 
 // A mean is 0 or at least 2^-127, so it and the floats beside it are whole once they're scaled.
 const scale_bits = 200
@@ -34,8 +35,7 @@ fn expect_nearest_mean(span: Span) {
 test "any span's mean is the nearest float" (span: Span) { expect_nearest_mean(span) }
 
 test "an overview's means are the nearest floats" (values: List<Int>, budget: u8) {
-  var synopsis = Synopsis.new(budget)
-  synopsis.add_all(values)
+  synopsis = synopsis_of(values, budget)
   for count in 1..=5 {
     for span in synopsis.overview(count) { expect_nearest_mean(span) }
   }

@@ -1,13 +1,7 @@
 // Checks what a change of budget does, and which changes are refused.
 
-import codec
 import wavelet { Budget, BudgetRefusal, Fraction, Synopsis }
-import ./helpers { answers, estimates, high, low, restored, synopsis_of }
-
-// The example in FORMAT.md, which is 9, 7, 3, 6, 20 with a budget of 2.
-fn example_save() -> List<u8> {
-  codec.from_hex("5753594e01000000000000000b020500020019140207037da03cbc74") else panic("it's hex")
-}
+import ./helpers { SmallBudget, answers, estimates, high, low, restored, sample, synopsis_of }
 
 test "a lower budget discards the lightest details until the rest fit" {
   var synopsis = synopsis_of([9, 7, 3, 6, 20], budget: 4)
@@ -16,24 +10,25 @@ test "a lower budget discards the lightest details until the rest fit" {
 
   synopsis.set_budget(2)
   expect synopsis.budget() == 2 and synopsis.size == 5 and synopsis.total() == 45
-  expect synopsis.squared_error() == Fraction.of(2) and estimates(synopsis) == "[8, 8, 3, 6, 20]"
-  expect synopsis.save() == example_save()
+  expect synopsis.squared_error() == Fraction.of(2)
+    and "{estimates(synopsis)}" == "[8, 8, 3, 6, 20]"
+  expect synopsis.save() == sample()
 
   synopsis.set_budget(2)
-  expect synopsis.save() == example_save()
+  expect synopsis.save() == sample()
 
   synopsis.set_budget(1)
-  expect "{synopsis.squared_error()}" == "6.5" and estimates(synopsis) == "[8, 8, 4.5, 4.5, 20]"
+  expect "{synopsis.squared_error()}" == "6.5" and "{estimates(synopsis)}" == "[8, 8, 4.5, 4.5, 20]"
 
   synopsis.set_budget(0)
   expect "{synopsis.squared_error()}" == "18.75"
-  expect estimates(synopsis) == "[6.25, 6.25, 6.25, 6.25, 20]"
+  expect "{estimates(synopsis)}" == "[6.25, 6.25, 6.25, 6.25, 20]"
 }
 
 test "a lower budget keeps the earlier of two details that tie" {
   var synopsis = synopsis_of([5, 1, 1, 5], budget: 2)
   synopsis.set_budget(1)
-  expect estimates(synopsis) == "[5, 1, 3, 3]" and synopsis.squared_error() == Fraction.of(8)
+  expect "{estimates(synopsis)}" == "[5, 1, 3, 3]" and synopsis.squared_error() == Fraction.of(8)
 }
 
 test "a higher budget gives its room to later details" {
@@ -42,18 +37,18 @@ test "a higher budget gives its room to later details" {
   synopsis.add_all([1, 5, 2, 9])
   expect synopsis.details().size == 3 and synopsis.total() == 41
   expect "{synopsis.squared_error()}" == "12.375"
-  expect estimates(synopsis) == "[3.125, 3.125, 7.125, 7.125, 3.125, 7.125, 1.625, 8.625]"
+  expect "{estimates(synopsis)}" == "[3.125, 3.125, 7.125, 7.125, 3.125, 7.125, 1.625, 8.625]"
 }
 
 test "a restored synopsis refuses a negative budget, and takes a lower one" {
-  var synopsis = Synopsis.restore(example_save())
+  var synopsis = Synopsis.restore(sample())
   expect synopsis.set_budget(-1) fails :negative(-1)
-  expect synopsis.save() == example_save()
+  expect synopsis.save() == sample()
 
   synopsis.set_budget(1)
   synopsis.add_all([20, 1, 1])
   expect synopsis.total() == 67 and "{synopsis.squared_error()}" == "54.875"
-  expect estimates(synopsis) == "[8.375, 8.375, 8.375, 8.375, 17.875, 17.875, -1.125, -1.125]"
+  expect "{estimates(synopsis)}" == "[8.375, 8.375, 8.375, 8.375, 17.875, 17.875, -1.125, -1.125]"
   expect restored(synopsis).budget() == 1
 }
 
@@ -61,10 +56,10 @@ test "a budget can go from 0 to the largest, and back" {
   var synopsis = Synopsis.new(budget: 0)
   synopsis.set_budget(high)
   synopsis.add_all([high, low, high, low])
-  expect estimates(synopsis) == "{[high, low, high, low]}" and synopsis.details().size == 2
+  expect "{estimates(synopsis)}" == "{[high, low, high, low]}" and synopsis.details().size == 2
 
   synopsis.set_budget(0)
-  expect synopsis.total() == -2 and estimates(synopsis) == "[-0.5, -0.5, -0.5, -0.5]"
+  expect synopsis.total() == -2 and "{estimates(synopsis)}" == "[-0.5, -0.5, -0.5, -0.5]"
   expect "{synopsis.squared_error()}" == "340282366920938463426481119284349108225"
 }
 
@@ -86,11 +81,11 @@ test "a million values give the same save, whenever their budget was lowered" {
 test "a higher budget is refused once a detail has been discarded, however that happened" {
   var lowered = synopsis_of([9, 7, 3, 6, 20], budget: 4)
   lowered.set_budget(2)
-  lossy = [synopsis_of([9, 7, 3, 6, 20], budget: 2), lowered, Synopsis.restore(example_save())]
+  lossy = [synopsis_of([9, 7, 3, 6, 20], budget: 2), lowered, Synopsis.restore(sample())]
 
   var synopsis = copy lossy[each(0..3)]
   expect synopsis.set_budget(each(3, 4, high)) fails :already_discarded
-  expect synopsis.save() == example_save()
+  expect synopsis.save() == sample()
 }
 
 test "a refusal prints as a sentence" {
@@ -99,7 +94,6 @@ test "a refusal prints as a sentence" {
     == "the budget can't be raised, since details have already been discarded"
 }
 
-type SmallBudget = Int where 0 <= it <= 12
 type Step = add(Int) | change(SmallBudget) | change_to_any(Int) | restore
 
 // After each step, the synopsis is compared with one that had its budget from the start.

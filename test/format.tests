@@ -2,17 +2,13 @@
 
 import codec
 import wavelet { Budget, Synopsis }
-import ./helpers { answers, high, low, synopsis_of }
+import ./helpers { answers, from_hex, high, low, sample_hex, synopsis_of }
 
 data Sample { budget: Budget, values: List<Int>, hex: Text }
 
 // A separate program wrote these from FORMAT.md. Users have saves like them, so never change one.
 const version_1_samples: List<Sample> = [
-  Sample {
-    budget: 2,
-    values: [9, 7, 3, 6, 20],
-    hex: "5753594e01000000000000000b020500020019140207037da03cbc74",
-  },
+  Sample { budget: 2, values: [9, 7, 3, 6, 20], hex: sample_hex },
   Sample {
     budget: high,
     values: [],
@@ -33,7 +29,7 @@ test "a save has the bytes that the format gives" {
 
 test "a version 1 save still opens" {
   sample = each(version_1_samples)
-  restored = Synopsis.restore(codec.from_hex(sample.hex) else panic("it's hex"))
+  restored = Synopsis.restore(from_hex(sample.hex))
   expect answers(restored) == answers(synopsis_of(sample.values, sample.budget))
 }
 

@@ -1,12 +1,23 @@
-// What the tests of saving, restoring and changing a budget share.
+// What the tests share.
 
+import codec
 import crc
 import wavelet { Budget, Detail, Fraction, Span, Synopsis }
 
 pub const high = Int.max_value()
 pub const low = Int.min_value()
 
-pub fn synopsis_of(values: [Int], budget: Budget) -> Synopsis {
+pub type SmallBudget = Int where 0 <= it <= 12
+
+pub fn from_hex(hex: Str) -> List<u8> { codec.from_hex(hex) else panic("it's hex") }
+
+// The example in FORMAT.md, which is 9, 7, 3, 6, 20 with a budget of 2. It's one of the version 1
+// saves in format.tests, so never change it.
+pub const sample_hex = "5753594e01000000000000000b020500020019140207037da03cbc74"
+
+pub fn sample() -> List<u8> { from_hex(sample_hex) }
+
+pub fn synopsis_of(values: [Int], budget: Budget = 0) -> Synopsis {
   var synopsis = Synopsis.new(budget)
   synopsis.add_all(values)
   synopsis
@@ -14,9 +25,12 @@ pub fn synopsis_of(values: [Int], budget: Budget) -> Synopsis {
 
 pub fn restored(synopsis: Synopsis) -> Synopsis { Synopsis.restore(synopsis.save()) }
 
-pub fn estimates(synopsis: Synopsis) -> Text {
-  "{List.filled_by(synopsis.size, index => synopsis.value_at(index) else panic("it's in range"))}"
+pub fn estimates(synopsis: Synopsis) -> List<Fraction> {
+  List.filled_by(synopsis.size, index => synopsis.value_at(index) else panic("it's in range"))
 }
+
+// Where the kept details are, from the heaviest to the lightest.
+pub fn middles(synopsis: Synopsis) -> List<Int> { synopsis.details().map(detail => detail.middle) }
 
 pub data Answers {
   budget: Int,

@@ -4,6 +4,7 @@
 import big { Integer }
 import random
 import wavelet { Fraction, Synopsis }
+import ./helpers { SmallBudget, synopsis_of }
 
 // The model counts in billionths. That's exact for blocks of up to 2^9 values.
 const places = 9
@@ -92,13 +93,10 @@ fn expect_agreement(synopsis: Synopsis, values: [Int], budget: Int) {
 }
 
 fn expect_agreement_at_end(values: [Int], budget: Int) {
-  var synopsis = Synopsis.new(budget)
-  synopsis.add_all(values)
-  expect_agreement(synopsis, values, budget)
+  expect_agreement(synopsis_of(values, budget), values, budget)
 }
 
 type ShortSeries = List<Int> where it.size <= 24
-type SmallBudget = Int where 0 <= it <= 12
 
 test "it agrees with the model after every value" (values: ShortSeries, budget: SmallBudget) {
   var synopsis = Synopsis.new(budget)

@@ -1,23 +1,24 @@
 // Checks that a restored synopsis answers, and carries on, as the original would have.
 
 import wavelet { Budget, Fraction, Synopsis }
-import ./helpers { answers, estimates, high, low, restored, synopsis_of }
+import ./helpers { SmallBudget, answers, estimates, high, low, restored, synopsis_of }
 
 test "a restored synopsis has the same answers, and can be added to" {
   var synopsis = restored(synopsis_of([9, 7, 3, 6, 20], budget: 2))
   expect synopsis.budget() == 2 and synopsis.size == 5 and synopsis.total() == 45
-  expect synopsis.squared_error() == Fraction.of(2) and estimates(synopsis) == "[8, 8, 3, 6, 20]"
+  expect synopsis.squared_error() == Fraction.of(2)
+    and "{estimates(synopsis)}" == "[8, 8, 3, 6, 20]"
 
   synopsis.add_all([20, 1, 1])
   expect synopsis.total() == 67 and "{synopsis.squared_error()}" == "18.75"
-  expect estimates(synopsis) == "[6.25, 6.25, 6.25, 6.25, 20, 20, 1, 1]"
+  expect "{estimates(synopsis)}" == "[6.25, 6.25, 6.25, 6.25, 20, 20, 1, 1]"
   expect synopsis.save() == synopsis_of([9, 7, 3, 6, 20, 20, 1, 1], budget: 2).save()
 }
 
 test "a restored detail still wins a tie with a later one" {
   var synopsis = restored(synopsis_of([5, 1, 1], budget: 1))
   synopsis.add(5)
-  expect estimates(synopsis) == "[5, 1, 3, 3]" and synopsis.squared_error() == Fraction.of(8)
+  expect "{estimates(synopsis)}" == "[5, 1, 3, 3]" and synopsis.squared_error() == Fraction.of(8)
 }
 
 test "an empty synopsis with the largest budget is small, and keeps that budget" {
@@ -27,7 +28,7 @@ test "an empty synopsis with the largest budget is small, and keeps that budget"
   var synopsis = Synopsis.restore(saved)
   expect synopsis.budget() == high and synopsis.size == 0 and synopsis.overview(1).is_empty()
   synopsis.add_all([4, 4, 4, 8])
-  expect estimates(synopsis) == "[4, 4, 4, 8]" and synopsis.details().size == 2
+  expect "{estimates(synopsis)}" == "[4, 4, 4, 8]" and synopsis.details().size == 2
 }
 
 test "the error of extreme values is restored exactly" {
@@ -36,7 +37,7 @@ test "the error of extreme values is restored exactly" {
   expect "{synopsis.squared_error()}" == "170141183460469231713240559642174554112.5"
 
   synopsis.add(low)
-  expect synopsis.total() == -2 and estimates(synopsis) == "[-0.5, -0.5, -0.5, -0.5]"
+  expect synopsis.total() == -2 and "{estimates(synopsis)}" == "[-0.5, -0.5, -0.5, -0.5]"
   expect "{synopsis.squared_error()}" == "340282366920938463426481119284349108225"
 }
 
@@ -67,8 +68,6 @@ fn expect_restoring_changes_nothing(batches: [List<Int>], budget: Budget) {
     expect answers(synopsis) == answers(unbroken) and synopsis.save() == unbroken.save()
   }
 }
-
-type SmallBudget = Int where 0 <= it <= 12
 
 test "restoring changes no answer, then or later" (batches: List<List<Int>>, budget: SmallBudget) {
   expect_restoring_changes_nothing(batches, budget)
