@@ -1,3 +1,6 @@
 #!/bin/sh
 # Releases programs that claim that restoring ends and never panics.
-exec test/importers/release.sh claims/restore claims/restore_and_add
+. test/importers/helpers.sh
+
+expect_release claims/restore
+expect_release claims/restore_and_add

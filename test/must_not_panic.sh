@@ -1,3 +1,6 @@
 #!/bin/sh
 # Releases programs that call the package from a file that says `must not panic`.
-exec test/importers/release.sh must_not_panic/questions must_not_panic/restore_and_set_budget
+. test/importers/helpers.sh
+
+expect_release must_not_panic/questions
+expect_release must_not_panic/restore_and_set_budget

@@ -1,3 +1,5 @@
 #!/bin/sh
 # Releases a program that makes every call that README.md allows under `must not panic`.
-exec test/importers/release.sh must_not_panic/every_call
+. test/importers/helpers.sh
+
+expect_release must_not_panic/every_call

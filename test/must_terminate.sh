@@ -1,3 +1,6 @@
 #!/bin/sh
 # Releases programs that call the package and say `must terminate`.
-exec test/importers/release.sh must_terminate/set_budget must_terminate/every_call
+. test/importers/helpers.sh
+
+expect_release must_terminate/set_budget
+expect_release must_terminate/every_call

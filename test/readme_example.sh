@@ -1,14 +1,8 @@
 #!/bin/sh
 # Adds the package to a new program, as a user would, and tries the README's example there.
-set -eu
+. test/importers/helpers.sh
 
-package=$PWD
-program=$(mktemp -d)
-trap 'rm -rf "$program"' EXIT
-cd "$program"
-
-stet new . tool empty
-stet add "$package" local/wavelet
+enter_new_program example
 awk '/^```$/ { inside = 0 } inside { print } /^```stet$/ { inside = 1 }' "$package/README.md" \
   > src/main.stet
 
