@@ -1,5 +1,4 @@
-// Checks what a synopsis says about its series: the total, the details, the estimates and
-// overviews.
+// Checks what a synopsis says about its series: its total, details, estimates and overviews.
 
 import wavelet { Budget, Fraction, SpanCount }
 import ./helpers { estimates, high, low, middles, synopsis_of }
@@ -44,6 +43,17 @@ test "a flat stretch uses none of the budget" {
 test "of two details that weigh the same, the earlier one is kept" {
   expect middles(synopsis_of([1, 0, 0, 1, 1, 0], budget: 2)) == [1, 3]
   expect middles(synopsis_of([1, 0, 0, 1, 9, 0], budget: 2)) == [5, 1]
+}
+
+test "a tie between scales goes to the earlier middle, even when that detail arrives later" {
+  values = [1, 1, 1, 1, 0, 0, 1, -1]
+  synopsis = synopsis_of(values, budget: 1)
+  expect synopsis.details().map(d => (d.middle, d.difference, d.weight)) == [(4, 4, Fraction.of(2))]
+  expect "{estimates(synopsis)}" == "[1, 1, 1, 1, 0, 0, 0, 0]"
+  expect synopsis.squared_error() == Fraction.of(2)
+
+  roomier = synopsis_of(values, budget: 2)
+  expect middles(roomier) == [4, 7] and roomier.squared_error() == Fraction.of(0)
 }
 
 test "weights that a float would call equal are told apart" {

@@ -1,7 +1,9 @@
 // Checks what a change of budget does, and which changes are refused.
 
 import wavelet { Budget, BudgetRefusal, Fraction, Synopsis }
-import ./helpers { SmallBudget, answers, estimates, high, low, restored, sample, synopsis_of }
+import ./helpers {
+  SmallBudget, answers, estimates, high, low, middles, restored, sample, synopsis_of,
+}
 
 test "a lower budget discards the lightest details until the rest fit" {
   var synopsis = synopsis_of([9, 7, 3, 6, 20], budget: 4)
@@ -38,6 +40,23 @@ test "a higher budget gives its room to later details" {
   expect synopsis.details().size == 3 and synopsis.total() == 41
   expect "{synopsis.squared_error()}" == "12.375"
   expect "{estimates(synopsis)}" == "[3.125, 3.125, 7.125, 7.125, 3.125, 7.125, 1.625, 8.625]"
+}
+
+test "a budget that was lowered with no loss can be raised again" {
+  var synopsis = synopsis_of([9, 7, 3, 6, 20], budget: 4)
+  synopsis.set_budget(3)
+  synopsis.set_budget(5)
+  synopsis.add_all([20, 1, 1])
+  expect synopsis.squared_error() == Fraction.of(0) and middles(synopsis) == [6, 4, 2, 3, 1]
+}
+
+test "a copy goes its own way" {
+  original = synopsis_of([9, 7, 3, 6, 20], budget: 2)
+  var copied = copy original
+  copied.add_all([20, 1, 1])
+  copied.set_budget(0)
+  expect copied.total() == 67 and "{copied.squared_error()}" == "415.875"
+  expect original.save() == sample()
 }
 
 test "a restored synopsis refuses a negative budget, and takes a lower one" {

@@ -3,7 +3,7 @@
 
 import random
 import wavelet { Fraction, Synopsis }
-import ./helpers { answers, high, low, restored, sealed, written }
+import ./helpers { answers, estimates, from_hex, high, low, restored, sample, sealed, written }
 
 fn expect_to_carry_on(take synopsis: Synopsis, values: [Int]) {
   var unbroken = copy synopsis, total = synopsis.total()
@@ -69,6 +69,16 @@ test "false contents go on working with a lower budget" (seed: u64, values: List
   expect_to_carry_on(synopsis, [low, high, low, low] + values)
 }
 
+test "false contents carry on by the usual rules" {
+  var synopsis = Synopsis.restore(from_hex("5753594e01000000000000000600020000000545085524"))
+  expect "{estimates(synopsis)}" == "[2.5, 2.5]" and synopsis.squared_error() == Fraction.of(0)
+
+  synopsis.set_budget(1)
+  synopsis.add_all([1, 5])
+  expect synopsis.total() == 11 and "{synopsis.squared_error()}" == "0.25"
+  expect "{estimates(synopsis)}" == "[2.75, 2.75, 0.75, 4.75]"
+}
+
 test "the smallest error that a save can hold rules out a higher budget" {
   var synopsis = Synopsis.restore(written([0, 2, 0, 0, 1, 0]))
   expect synopsis.set_budget(1) fails :already_discarded
@@ -82,6 +92,17 @@ test "the longest series can have its budget changed" {
 
   synopsis.set_budget(0)
   expect synopsis.size == high and restored(synopsis).squared_error() == Fraction.of(2)
+}
+
+test "adding an empty list changes nothing, even when the series is full" {
+  numbers: List<i128> = [0, high, 0, 0, 0]
+  full = written(numbers + widths(high).map(_ => i128(0)))
+  expect full.size == 94
+
+  saved = each(sample(), full)
+  var synopsis = Synopsis.restore(saved)
+  synopsis.add_all([])
+  expect synopsis.save() == saved
 }
 
 test "the largest error that's accepted leaves room for the heaviest values" {

@@ -33,6 +33,12 @@ test "a version 1 save still opens" {
   expect answers(restored) == answers(synopsis_of(sample.values, sample.budget))
 }
 
+test "a save with a padded number is accepted, and is saved again without the padding" {
+  padded = from_hex("5753594e01000000000000000c82000500020019140207037d6d74eea7")
+  restored = Synopsis.restore(padded)
+  expect restored.budget() == 2 and codec.hex(restored.save()) == sample_hex
+}
+
 test "a save takes at most 1,300 bytes, and 32 for each detail" (
   values: List<Int>,
   budget: Budget,
