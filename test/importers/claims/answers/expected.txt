@@ -1,0 +1,3 @@
+total 45, first 8
+middles [2, 3]
+starts [0, 2]
