@@ -135,6 +135,15 @@ pub proof fn few_blocks_wait(blocks: [Block]) {
   claim blocks.size <= 63
 }
 
+// The blocks after one can't add up to its size, so it stands for the highest bit that's left.
+pub proof fn block_is_highest_bit(blocks: [Block], size: Int, index: Int) {
+  require lines_up(blocks, size), one_per_level(blocks), 0 <= index < blocks.size
+  claim 1 << blocks[index].level <= size - blocks[index].start < 2 << blocks[index].level
+  decreases blocks.size - index
+
+  if index + 1 < blocks.size { block_is_highest_bit(blocks, size, index + 1) }
+}
+
 pub fn Block.width(self) -> Int { 1 << @level }
 
 pub fn Block.end(self) -> Int { @start + @width() }

@@ -2,8 +2,8 @@
 // had on the way. This file is only for proofs.
 
 import ./aligned { is_aligned, middle_tells_its_level }
-import ./block { Block, Detail, covers, one_per_level, reach, weight_within }
-import ./contents { Contents, block_is_highest_bit }
+import ./block { Block, Detail, block_is_highest_bit, covers, one_per_level, reach, weight_within }
+import ./contents { Contents }
 import ./recorded { is_faithful, is_recorded }
 import ./shortlist { Shortlist, same_offers_match }
 

@@ -8,6 +8,7 @@ import ./determined { series_decides_contents }
 import ./envelope
 import ./estimate
 import ./fraction { units_in_one }
+import ./layout
 import ./loss { error_is_discarded_weight, no_miss_exceeds_the_sum, square, squared_misses }
 import ./matching { Trail, is_step, same_estimates, settles }
 import ./rebuilt { lossless_blocks_are_exact, rebuild, sum_in_units, whole_blocks_are_exact }
@@ -430,7 +431,7 @@ pub fn Synopsis.save(self) -> List<u8> {
   claim never panics
   claim terminates
 
-  envelope.seal(varints.encode(contents.write(@size, @blocks, @kept)))
+  envelope.seal(varints.encode(layout.write(@size, @blocks, @kept)))
 }
 
 // Returns a synopsis that answers, and carries on, just as the one that was saved would have.
@@ -440,7 +441,7 @@ pub fn Synopsis.restore(bytes: [u8]) -> Synopsis fails Refusal {
   claim terminates
 
   numbers = varints.decode(envelope.open(bytes)) else fail :damaged
-  saved = contents.read(numbers) else fail :damaged
+  saved = layout.read(numbers) else fail :damaged
   Synopsis { size: saved.size, blocks: saved.blocks, kept: saved.kept, values: proof_only([]) }
 }
 
@@ -475,5 +476,5 @@ internal proof fn matches_answer_alike(a: Synopsis, b: Synopsis) {
   same_estimates(a.blocks, a.kept, b.kept)
   same_lists(a.kept, b.kept)
   prove a.estimates() == b.estimates()
-  prove contents.write(a.size, a.blocks, a.kept) == contents.write(b.size, b.blocks, b.kept)
+  prove layout.write(a.size, a.blocks, a.kept) == layout.write(b.size, b.blocks, b.kept)
 }

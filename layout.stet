@@ -1,0 +1,314 @@
+// Turns what a synopsis holds into the numbers that are saved, and back. FORMAT.md says what each
+// number means.
+
+import ./aligned { aligned_middle_is_wide, is_aligned, next_run_is_aligned }
+import ./block {
+  Block, Detail, block_is_highest_bit, is_in_order, lines_up, one_per_level, reach, weigh,
+  weight_of,
+}
+import ./contents { Contents }
+import ./energy { energy, most_per_value }
+import ./fraction { Fraction, product, units_in_one }
+import ./shortlist { Shortlist }
+import ./sound { is_sound, parts_are_small }
+import ./varints
+
+// The budget, the size and the error's three words come before the sums.
+const sums_at = 5
+
+// Whether these are the numbers for a synopsis whose details, in order, are the ones given.
+internal spec fn lays_out(
+  numbers: [i128],
+  size: Int,
+  blocks: [Block],
+  kept: Shortlist,
+  details: [Detail],
+) -> Bool {
+  (high, middle, low) = kept.discarded_weight.words()
+  numbers.size >= sums_at + blocks.size
+    and numbers[0] == kept.budget
+    and numbers[1] == size
+    and numbers[2] == high
+    and numbers[3] == middle
+    and numbers[4] == low
+    and starts_with_sums(numbers[sums_at..], blocks)
+    and are_pairs(numbers[sums_at + blocks.size..], details)
+    and is_permutation(details, kept.items())
+    and is_in_order(details)
+}
+
+spec fn starts_with_sums(numbers: [i128], blocks: [Block]) -> Bool {
+  blocks.size <= numbers.size and every i, block in blocks { numbers[i] == block.sum }
+}
+
+spec fn are_pairs(numbers: [i128], details: [Detail]) -> Bool {
+  numbers.size == 2 * details.size and every i, detail in details {
+    numbers[2 * i] == detail.middle and numbers[2 * i + 1] == detail.difference
+  }
+}
+
+internal fn write(size: Int, blocks: [Block], kept: Shortlist) -> List<i128> {
+  claim lays_out(result, size, blocks, kept, kept.earliest_first())
+  claim if is_sound(blocks, kept, size) { result.all(number => varints.fits(number)) }
+
+  (high, middle, low) = kept.discarded_weight.words()
+  var numbers: List<i128> = [kept.budget, size, high, middle, low]
+  for block in blocks { numbers.push(block.sum) }
+
+  // The heap's own order depends on when the synopsis was last restored.
+  details = kept.earliest_first()
+  proof if is_sound(blocks, kept, size) { parts_are_small(blocks, kept, size) }
+  for detail in details {
+    numbers.push(detail.middle)
+    numbers.push(detail.difference)
+  }
+
+  numbers
+}
+
+internal spec fn is_written(numbers: [i128], original: Contents) -> Bool {
+  original.is_valid()
+    and lays_out(
+      numbers,
+      original.size,
+      original.blocks,
+      original.kept,
+      original.kept.earliest_first(),
+    )
+}
+
+// Returns none unless the numbers could be a synopsis's.
+//
+// Adding a value has to keep every rule that's checked here. Otherwise false contents could be
+// accepted, and a later save of them refused.
+internal fn read(numbers: [i128]) -> Contents? {
+  claim if result is some(saved) { saved.is_valid() }
+  claim every original: Contents {
+    if is_written(numbers, original) { result is some(saved) and saved.matches(original) }
+  }
+
+  claim never panics
+  claim terminates
+
+  if numbers.size < sums_at { return none }
+  budget = try count_of(numbers[0])
+  size = try count_of(numbers[1])
+  error = Fraction.of_words(numbers[2], try u64.of(numbers[3]), try u64.of(numbers[4]))
+  blocks = try read_blocks(size, numbers[sums_at..])
+  prove every original: Contents {
+    if is_written(numbers, original) {
+      blocks == original.blocks
+        and are_details_of(numbers[sums_at + blocks.size..], size, original.kept.earliest_first())
+    }
+  }
+
+  details = try read_details(size, numbers[sums_at + blocks.size..])
+
+  // A true save gives back the details that were kept, and the error.
+  prove every original: Contents {
+    if is_written(numbers, original) {
+      is_permutation(details, original.kept.items()) and error == original.kept.discarded_weight
+    }
+  }
+
+  if details.size > budget or error < Fraction.of(0) { return none }
+  if details.size < budget and error != Fraction.of(0) { return none }
+
+  // A true save isn't too heavy, since its error is the weight of the details that it left out.
+  prove every original: Contents {
+    if is_written(numbers, original) {
+      energy(blocks, details) + error.units() <= size * most_per_value()
+    }
+  } by {
+    prove energy(blocks, details) == energy(blocks, original.kept.items())
+    prove energy(blocks, original.kept.items()) + error.units()
+      == energy(blocks, original.kept.seen()) + original.kept.inherited_weight.units()
+  }
+
+  if is_too_heavy(size, blocks, details, error) { return none }
+
+  prove every block in blocks {
+    every detail in details { detail.middle != block.start }
+  } by {
+    if block.start > 0 { aligned_middle_is_wide(block.start, block.level + 1) }
+  }
+
+  spec listed = details
+  kept = Shortlist.resume(budget, details, error)
+  prove kept.seen() == kept.items()
+  prove energy(blocks, kept.seen()) == energy(blocks, listed)
+  Contents { size, blocks, kept }
+}
+
+fn count_of(number: i128) -> Int? {
+  if number < 0 { none } else { Int.of(number) }
+}
+
+// Whether the block is the one that a bit of the size stands for.
+spec fn is_bit_of(block: Block, size: Int) -> Bool {
+  is_aligned(block.start, block.level)
+    and is_aligned(block.start, block.level + 1)
+    and 0 <= block.start
+    and 1 << block.level <= size - block.start < 2 << block.level
+}
+
+spec fn are_blocks_of(numbers: [i128], size: Int, blocks: [Block]) -> Bool {
+  starts_with_sums(numbers, blocks)
+    and lines_up(blocks, size)
+    and one_per_level(blocks)
+    and every block in blocks { block.is_possible() }
+}
+
+// Reads a sum for each bit that's set in the size.
+fn read_blocks(size: Int, numbers: [i128]) -> List<Block>? {
+  require size >= 0
+
+  claim if result is some(blocks) {
+    blocks.size <= numbers.size
+      and lines_up(blocks, size)
+      and one_per_level(blocks)
+      and every block in blocks { block.is_possible() and is_bit_of(block, size) }
+  }
+
+  claim every original: List<Block> {
+    if are_blocks_of(numbers, size, original) { result == original }
+  }
+
+  claim never panics
+  claim terminates
+
+  var blocks = List<Block>(), start = 0
+  while start < size {
+    invariant 0 <= start <= size and blocks.size <= numbers.size
+    invariant lines_up(blocks, start) and one_per_level(blocks)
+    invariant every original: List<Block> {
+      if are_blocks_of(numbers, size, original) {
+        blocks.is_prefix_of(original) and start == reach(original, blocks.size)
+      }
+    }
+
+    decreases size - start
+
+    prove every original: List<Block> {
+      if are_blocks_of(numbers, size, original) {
+        blocks.size < original.size
+          and original[blocks.size].start == start
+          and original[blocks.size].level == (size - start).bit_width() - 1
+      }
+    } by {
+      block_is_highest_bit(original, size, blocks.size)
+    }
+
+    block = Block {
+      start,
+      level: (size - start).bit_width() - 1,
+      sum: try numbers.get(blocks.size),
+    }
+
+    width = i128(block.width())
+    if not (width * Int.min_value() <= block.sum <= width * Int.max_value()) { return none }
+    proof if blocks.last() is some(previous) {
+      next_run_is_aligned(previous.start, previous.level, block.level + 1)
+    }
+
+    // The block stands for the highest bit of the size that's left.
+    prove is_bit_of(block, size)
+    blocks.push(block)
+    start = block.end()
+  }
+
+  blocks
+}
+
+spec fn are_details_of(numbers: [i128], size: Int, details: [Detail]) -> Bool {
+  are_pairs(numbers, details)
+    and is_in_order(details)
+    and every detail in details { detail.is_possible(size) and detail.difference != 0 }
+}
+
+fn read_details(size: Int, numbers: [i128]) -> List<Detail>? {
+  claim every original: List<Detail> {
+    if are_details_of(numbers, size, original) { result == original }
+  }
+
+  claim if result is some(details) {
+    is_in_order(details)
+      and every detail in details { detail.is_possible(size) and detail.difference != 0 }
+  }
+
+  claim never panics
+
+  if numbers.size % 2 != 0 { return none }
+  var details = List<Detail>()
+  for index in 0..numbers.size / 2 {
+    invariant every original: List<Detail> {
+      if are_details_of(numbers, size, original) { details == original[..index] }
+    }
+
+    detail = try read_detail(size, try Int.of(numbers[2 * index]), numbers[2 * index + 1])
+    if details.last() is some(previous) and previous.middle >= detail.middle { return none }
+    details.push(detail)
+  }
+
+  details
+}
+
+fn read_detail(size: Int, middle: Int, difference: i128) -> Detail? {
+  claim if result is some(detail) { detail.is_possible(size) and detail.difference != 0 }
+  claim every original: Detail {
+    if original.is_possible(size)
+        and original.middle == middle
+        and original.difference == difference
+        and difference != 0 {
+      result == original
+    }
+  }
+
+  claim never panics
+
+  if not (0 < middle < size) { return none }
+  level = middle.trailing_zeros() + 1
+  half = 1 << (level - 1)
+  if half > size - middle { return none }
+
+  // The halves differ most when one has the highest Ints, and the other the lowest.
+  most = i128(half) * u64.max_value()
+  if difference == 0 or not (-most <= difference <= most) { return none }
+  weight = weigh(difference, level)
+  Detail { start: middle - half, middle, end: middle + half, difference, weight }
+}
+
+// Whether the contents have more energy than any `size` Ints do (see energy.stet). If those were
+// accepted, later adds could overflow the error.
+fn is_too_heavy(size: Int, blocks: [Block], details: [Detail], error: Fraction) -> Bool {
+  proved require size >= 0 and error.units() >= 0
+  proved require every block in blocks { block.is_possible() }
+  proved require every detail in details { detail.weight.units() >= 0 }
+
+  claim result == (energy(blocks, details) + error.units() > size * most_per_value())
+  claim never panics
+
+  of_blocks = blocks.map(block => weigh(block.sum, block.level))
+  of_details = details.map(detail => detail.weight)
+
+  // Unless each list's sum is proved by itself, an importer's search gives up on their total.
+  prove of_blocks.sum(weight => weight.units())
+    == blocks.sum(block => weight_of(block.sum, block.level))
+  prove of_details.sum(weight => weight.units()) == details.sum(detail => detail.weight.units())
+  weights = [error] + of_blocks + of_details
+
+  // The weights are taken away one at a time, since their sum may not fit in a Fraction.
+  var room = product(units_in_one * size, 1 << 126)
+  prove every weight in weights { weight.units() >= 0 }
+  prove weights.sum(weight => weight.units()) == energy(blocks, details) + error.units()
+  for index, weight in weights {
+    invariant 0 <= room.units() <= size * most_per_value()
+    invariant room.units() == size * most_per_value() - weights[..index].sum(done => done.units())
+
+    prove weights[index + 1..].sum(later => later.units()) >= 0
+    if weight > room { return true }
+    room = room.small_minus(weight)
+  }
+
+  false
+}
