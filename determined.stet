@@ -6,10 +6,11 @@ import ./block { Block, Detail, block_is_highest_bit, covers, one_per_level, rea
 import ./contents { Contents }
 import ./recorded { is_faithful, is_recorded }
 import ./shortlist { Shortlist, same_offers_match }
+import ./sound { is_valid }
 
 internal proof fn series_decides_contents(a: Contents, b: Contents, values: [Int]) {
-  require a.is_valid(), is_faithful(a.blocks, a.kept, values)
-  require b.is_valid(), is_faithful(b.blocks, b.kept, values)
+  require is_valid(a), is_faithful(a, values)
+  require is_valid(b), is_faithful(b, values)
   require a.kept.budget == b.kept.budget
 
   claim a.matches(b)
@@ -52,7 +53,7 @@ spec fn is_detail_of(detail: Detail, values: [Int]) -> Bool {
 }
 
 proof fn is_seen_in_blocks(held: Contents, values: [Int], detail: Detail, count: Int) {
-  require held.is_valid(), is_faithful(held.blocks, held.kept, values), is_detail_of(detail, values)
+  require is_valid(held), is_faithful(held, values), is_detail_of(detail, values)
   require 0 <= count <= held.blocks.size, detail.middle < reach(held.blocks, count)
   require every block in held.blocks { detail.middle != block.start }
 

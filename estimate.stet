@@ -2,6 +2,7 @@
 
 import ./aligned { is_aligned, middle_tells_its_level }
 import ./block { Block, first_blocks_are_possible, per_value, reach, share_of }
+import ./contents { Contents }
 import ./fraction { Fraction, product, units_in_one }
 import ./limits { highest_int }
 import ./rebuilt {
@@ -11,18 +12,18 @@ import ./shortlist { Shortlist }
 import ./sound { is_sound, kept_difference_fits }
 
 // Estimates the sum of the values before a position.
-internal fn sum_before(blocks: [Block], kept: Shortlist, position: Int) -> Fraction {
-  spec size = reach(blocks, blocks.size)
-  proved require is_sound(blocks, kept, size) and 0 <= position <= size
+internal fn sum_before(contents: Contents, position: Int) -> Fraction {
+  proved require is_sound(contents) and 0 <= position <= contents.size()
 
-  spec estimates = rebuild(blocks, kept)
-  claim estimates.size == size and result.units() == estimates[..position].sum()
+  spec estimates = rebuild(contents.blocks, contents.kept)
+  claim estimates.size == contents.size() and result.units() == estimates[..position].sum()
   claim is_within(result.units(), 1 << 200)
   claim never panics
 
+  spec (blocks, kept, size) = (contents.blocks, contents.kept, contents.size())
   proof whole_blocks_are_exact(blocks, kept, size, blocks.size)
   var sum = Fraction.of(0)
-  for index, block in blocks {
+  for index, block in contents.blocks {
     invariant 0 <= reach(blocks, index) <= position
     invariant sum.units() == blocks[..index].sum(done => done.sum) * units_in_one
 
@@ -37,7 +38,7 @@ internal fn sum_before(blocks: [Block], kept: Shortlist, position: Int) -> Fract
       prove blocks[..index + 1][..index] == blocks[..index]
       prove rebuild(blocks[..index + 1], kept) == before + inside
       prove estimates[..position] == before + inside[..position - block.start]
-      return sum.small_plus(sum_inside(block, kept, position))
+      return sum.small_plus(sum_inside(block, contents.kept, position))
     }
 
     sum = sum.small_plus(Fraction.of(block.sum))

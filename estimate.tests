@@ -13,6 +13,7 @@ test "a kept detail counts at every scale, even after another was discarded" {
   kept.offer(contrast(left, right))
   expect kept.discarded_weight > Fraction.of(0)
 
-  sums = [1, half, half + 1].map(end => sum_before([join(left, right)], kept, end))
+  contents = Contents { blocks: [join(left, right)], kept }
+  sums = [1, half, half + 1].map(end => sum_before(contents, end))
   expect sums == [high, high * half, high * half + low].map(sum => Fraction.of(sum))
 }

@@ -9,25 +9,21 @@ import ./block {
 import ./contents { Contents }
 import ./energy { energy, most_per_value }
 import ./fraction { Fraction, product, units_in_one }
+import ./limits { highest_int }
 import ./shortlist { Shortlist }
-import ./sound { is_sound, parts_are_small }
+import ./sound { is_sound, is_valid, parts_are_small }
 import ./varints
 
 // The budget, the size and the error's three words come before the sums.
 const sums_at = 5
 
-// Whether these are the numbers for a synopsis whose details, in order, are the ones given.
-internal spec fn lays_out(
-  numbers: [i128],
-  size: Int,
-  blocks: [Block],
-  kept: Shortlist,
-  details: [Detail],
-) -> Bool {
+// Whether these are the numbers for contents whose details, in order, are the ones given.
+spec fn lays_out(numbers: [i128], contents: Contents, details: [Detail]) -> Bool {
+  (blocks, kept) = (contents.blocks, contents.kept)
   (high, middle, low) = kept.discarded_weight.words()
   numbers.size >= sums_at + blocks.size
     and numbers[0] == kept.budget
-    and numbers[1] == size
+    and numbers[1] == contents.size()
     and numbers[2] == high
     and numbers[3] == middle
     and numbers[4] == low
@@ -47,17 +43,17 @@ spec fn are_pairs(numbers: [i128], details: [Detail]) -> Bool {
   }
 }
 
-internal fn write(size: Int, blocks: [Block], kept: Shortlist) -> List<i128> {
-  claim lays_out(result, size, blocks, kept, kept.earliest_first())
-  claim if is_sound(blocks, kept, size) { result.all(number => varints.fits(number)) }
+internal fn write(contents: Contents) -> List<i128> {
+  claim lays_out(result, contents, contents.kept.earliest_first())
+  claim if is_sound(contents) { result.all(number => varints.fits(number)) }
 
-  (high, middle, low) = kept.discarded_weight.words()
-  var numbers: List<i128> = [kept.budget, size, high, middle, low]
-  for block in blocks { numbers.push(block.sum) }
+  (high, middle, low) = contents.kept.discarded_weight.words()
+  var numbers: List<i128> = [contents.kept.budget, contents.count_values(), high, middle, low]
+  for block in contents.blocks { numbers.push(block.sum) }
 
   // The heap's own order depends on when the synopsis was last restored.
-  details = kept.earliest_first()
-  proof if is_sound(blocks, kept, size) { parts_are_small(blocks, kept, size) }
+  details = contents.kept.earliest_first()
+  proof if is_sound(contents) { parts_are_small(contents) }
   for detail in details {
     numbers.push(detail.middle)
     numbers.push(detail.difference)
@@ -67,14 +63,7 @@ internal fn write(size: Int, blocks: [Block], kept: Shortlist) -> List<i128> {
 }
 
 internal spec fn is_written(numbers: [i128], original: Contents) -> Bool {
-  original.is_valid()
-    and lays_out(
-      numbers,
-      original.size,
-      original.blocks,
-      original.kept,
-      original.kept.earliest_first(),
-    )
+  is_valid(original) and lays_out(numbers, original, original.kept.earliest_first())
 }
 
 // Returns none unless the numbers could be a synopsis's.
@@ -82,7 +71,7 @@ internal spec fn is_written(numbers: [i128], original: Contents) -> Bool {
 // Adding a value has to keep every rule that's checked here. Otherwise false contents could be
 // accepted, and a later save of them refused.
 internal fn read(numbers: [i128]) -> Contents? {
-  claim if result is some(saved) { saved.is_valid() }
+  claim if result is some(saved) { is_valid(saved) }
   claim every original: Contents {
     if is_written(numbers, original) { result is some(saved) and saved.matches(original) }
   }
@@ -114,18 +103,45 @@ internal fn read(numbers: [i128]) -> Contents? {
   if details.size > budget or error < Fraction.of(0) { return none }
   if details.size < budget and error != Fraction.of(0) { return none }
 
-  // A true save isn't too heavy, since its error is the weight of the details that it left out.
   prove every original: Contents {
     if is_written(numbers, original) {
       energy(blocks, details) + error.units() <= size * most_per_value()
     }
   } by {
-    prove energy(blocks, details) == energy(blocks, original.kept.items())
-    prove energy(blocks, original.kept.items()) + error.units()
-      == energy(blocks, original.kept.seen()) + original.kept.inherited_weight.units()
+    what_is_written_is_light(original, details)
   }
 
   if is_too_heavy(size, blocks, details, error) { return none }
+
+  spec listed = details
+  contents = Contents { blocks, kept: Shortlist.resume(budget, details, error) }
+  proof what_is_read_is_sound(contents, size, listed)
+  contents
+}
+
+// A true save isn't too heavy, since its error is the weight of the details that it left out.
+proof fn what_is_written_is_light(original: Contents, details: [Detail]) {
+  require is_sound(original), is_permutation(details, original.kept.items())
+
+  spec (blocks, kept) = (original.blocks, original.kept)
+  claim energy(blocks, details) + kept.discarded_weight.units()
+    <= original.size() * most_per_value()
+
+  prove energy(blocks, details) == energy(blocks, kept.items())
+  prove energy(blocks, kept.items()) + kept.discarded_weight.units()
+    == energy(blocks, kept.seen()) + kept.inherited_weight.units()
+}
+
+proof fn what_is_read_is_sound(contents: Contents, size: Int, details: [Detail]) {
+  spec (blocks, kept) = (contents.blocks, contents.kept)
+
+  require 0 <= size <= highest_int, lines_up(blocks, size)
+  require every block in blocks { block.is_possible() and is_bit_of(block, size) }
+  require every detail in details { detail.is_possible(size) }
+  require is_permutation(kept.items(), details), kept.discarded == []
+  require energy(blocks, details) + kept.inherited_weight.units() <= size * most_per_value()
+
+  claim is_sound(contents)
 
   prove every block in blocks {
     every detail in details { detail.middle != block.start }
@@ -133,11 +149,8 @@ internal fn read(numbers: [i128]) -> Contents? {
     if block.start > 0 { aligned_middle_is_wide(block.start, block.level + 1) }
   }
 
-  spec listed = details
-  kept = Shortlist.resume(budget, details, error)
   prove kept.seen() == kept.items()
-  prove energy(blocks, kept.seen()) == energy(blocks, listed)
-  Contents { size, blocks, kept }
+  prove energy(blocks, kept.seen()) == energy(blocks, details)
 }
 
 fn count_of(number: i128) -> Int? {

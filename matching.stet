@@ -31,15 +31,9 @@ proof fn same_run(a: Shortlist, b: Shortlist, start: Int, level: Int, mean: Int)
 
 // Whether `after` comes from joining the last two blocks of `before`, and offering their detail.
 internal spec fn is_step(before: Contents, after: Contents) -> Bool {
-  last = before.blocks.size - 2
-  if last < 0 or after.blocks.size != last + 1 { return false }
-  (left, right) = (before.blocks[last], before.blocks[last + 1])
-  after.size == before.size
-    and after.blocks[..last] == before.blocks[..last]
-    and is_join(after.blocks[last], left, right)
-    and any detail: Detail {
-      detail.contrasts(left, right) and after.kept.results_from(before.kept, detail)
-    }
+  any detail: Detail {
+    after.joins(before, detail) and after.kept.results_from(before.kept, detail)
+  }
 }
 
 // The contents before an add's first step, and after each one.
@@ -53,8 +47,13 @@ internal spec fn Trail.leads(self, start: Contents, end: Contents) -> Bool {
 }
 
 // Whether `end` comes from taking such steps until no two blocks are the same size.
-internal spec fn settles(start: Contents, end: Contents) -> Bool {
+spec fn settles(start: Contents, end: Contents) -> Bool {
   one_per_level(end.blocks) and any trail: Trail { trail.leads(start, end) }
+}
+
+// Whether `after` is what adding a value makes of `before`.
+internal spec fn is_add(before: Contents, value: Int, after: Contents) -> Bool {
+  any unpaired: Contents { unpaired.appends(before, value) and settles(unpaired, after) }
 }
 
 proof fn steps_match(a: Contents, b: Contents, after_a: Contents, after_b: Contents) {
@@ -83,7 +82,7 @@ proof fn stages_match(a: [Contents], b: [Contents], count: Int) {
   }
 }
 
-internal proof fn settle_alike(a: Contents, b: Contents, end_a: Contents, end_b: Contents) {
+proof fn settle_alike(a: Contents, b: Contents, end_a: Contents, end_b: Contents) {
   require a.matches(b), settles(a, end_a), settles(b, end_b)
   claim end_a.matches(end_b)
 
@@ -96,5 +95,26 @@ internal proof fn settle_alike(a: Contents, b: Contents, end_a: Contents, end_b:
     last = min(one.stages.size, other.stages.size) - 1
     stages_match(one.stages, other.stages, last)
     prove one.stages.size == other.stages.size
+  }
+}
+
+internal proof fn adds_match(
+  a: Contents,
+  b: Contents,
+  after_a: Contents,
+  after_b: Contents,
+  value: Int,
+) {
+  require a.matches(b), is_add(a, value, after_a), is_add(b, value, after_b)
+  claim after_a.matches(after_b)
+
+  prove every one: Contents {
+    every other: Contents {
+      if one.matches(other) and settles(one, after_a) and settles(other, after_b) {
+        after_a.matches(after_b)
+      }
+    }
+  } by {
+    settle_alike(one, other, after_a, after_b)
   }
 }

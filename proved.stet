@@ -1,7 +1,7 @@
 // Rules that compare several calls. Importers don't need this file.
 
 import ./envelope
-import ./matching { settle_alike }
+import ./matching { adds_match }
 import ./wavelet { Synopsis, matches_answer_alike }
 
 // Two synopses that match still do once the same value is added to each.
@@ -11,12 +11,7 @@ pub fn add_to_both(edit a: Synopsis, edit b: Synopsis, value: Int) {
   a.add(value)
   b.add(value)
   proof if (old a).matches(old b) {
-    settle_alike(
-      (old a).with_unpaired(value),
-      (old b).with_unpaired(value),
-      a.contents(),
-      b.contents(),
-    )
+    adds_match(old a.contents, old b.contents, a.contents, b.contents, value)
   }
 }
 
@@ -25,7 +20,13 @@ pub fn set_both_budgets(edit a: Synopsis, edit b: Synopsis, budget: Int) -> Bool
   claim if (old a).matches(old b) { result and a.matches(b) }
 
   proof if a.matches(b) { matches_answer_alike(a, b) }
-  takes_budget(edit a, budget) == takes_budget(edit b, budget)
+  agree = takes_budget(edit a, budget) == takes_budget(edit b, budget)
+  prove if (old a).matches(old b) { agree and a.budget() == b.budget() }
+  prove if (old a).matches(old b) {
+    a.details() == b.details() and a.squared_error() == b.squared_error()
+  }
+
+  agree
 }
 
 fn takes_budget(edit synopsis: Synopsis, budget: Int) -> Bool {

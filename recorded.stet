@@ -3,10 +3,12 @@
 import ./block {
   Block, Detail, covers, is_join, joining_keeps_line, lines_up, weight_of, weight_within,
 }
+import ./contents { Contents }
 import ./shortlist { Shortlist, cut_still_accounts }
 
-// Whether the blocks and the shortlist are what this whole series leaves.
-pub spec fn is_faithful(blocks: [Block], kept: Shortlist, values: [Int]) -> Bool {
+// Whether these contents are what this whole series leaves.
+internal spec fn is_faithful(contents: Contents, values: [Int]) -> Bool {
+  (blocks, kept) = (contents.blocks, contents.kept)
   covers(blocks, values, values.size)
     and blocks.sum(block => block.sum) == values.sum()
     and (every detail in kept.seen() { detail.describes(values) })
@@ -15,67 +17,73 @@ pub spec fn is_faithful(blocks: [Block], kept: Shortlist, values: [Int]) -> Bool
     and every block in blocks { is_recorded(values, kept, block.start, block.level) }
 }
 
-pub proof fn new_value_is_faithful(blocks: [Block], kept: Shortlist, values: [Int], single: Block) {
-  require is_faithful(blocks, kept, values), single.start == values.size, single.level == 0
+internal proof fn new_value_is_faithful(
+  before: Contents,
+  after: Contents,
+  values: [Int],
+  value: Int,
+) {
+  require is_faithful(before, values), after.appends(before, value)
 
-  spec longer = values + [single.sum]
-  claim is_faithful(blocks + [single], kept, longer)
+  spec longer = values + [value]
+  claim is_faithful(after, longer)
 
-  prove every block in blocks { is_recorded(longer, kept, block.start, block.level) } by {
-    survives_a_new_value(values, single.sum, kept, block.start, block.level)
+  prove every block in before.blocks {
+    is_recorded(longer, before.kept, block.start, block.level)
+  } by {
+    survives_a_new_value(values, value, before.kept, block.start, block.level)
   }
 
-  prove lines_up(blocks + [single], longer.size)
+  prove lines_up(after.blocks, longer.size)
 }
 
-pub proof fn joining_is_faithful(
-  rest: [Block],
-  left: Block,
-  right: Block,
-  joined: Block,
-  before: Shortlist,
-  after: Shortlist,
+internal proof fn joining_is_faithful(
+  before: Contents,
+  after: Contents,
   detail: Detail,
   values: [Int],
 ) {
-  require is_faithful(rest + [left, right], before, values), is_join(joined, left, right)
-  require right.start == left.start + (1 << left.level)
-  require every seen in before.seen() { seen.middle != right.start }
-  require detail.contrasts(left, right), after.follows(before, detail)
+  require is_faithful(before, values)
+  require after.joins(before, detail), after.kept.follows(before.kept, detail)
+  require every seen in before.kept.seen() { seen.middle != detail.middle }
 
-  claim is_faithful(rest + [joined], after, values)
+  claim is_faithful(after, values)
 
-  blocks = rest + [left, right]
-  prove blocks[rest.size] == left and blocks[rest.size + 1] == right
+  last = after.blocks.size - 1
+  (rest, joined) = (after.blocks[..last], after.blocks[last])
+  (left, right) = (before.blocks[last], before.blocks[last + 1])
+  prove before.blocks == rest + [left, right] and after.blocks == rest + [joined]
+  prove right.start == left.start + (1 << left.level)
   prove left.summarizes(values) and right.summarizes(values)
   prove joined.summarizes(values)
   prove detail.describes(values)
   joining_keeps_line(rest, left, right, joined, values.size)
-  prove every block in blocks {
+  prove every block in before.blocks {
     block == right or block.start + (1 << block.level) <= right.start
   }
 
-  prove every block in blocks { is_recorded(values, after, block.start, block.level) } by {
-    survives_an_offer(values, before, after, detail, block.start, block.level)
+  prove every block in before.blocks {
+    is_recorded(values, after.kept, block.start, block.level)
+  } by {
+    survives_an_offer(values, before.kept, after.kept, detail, block.start, block.level)
   }
 
-  prove weight_within(before.seen(), right.start, right.start + 1) == 0
-  offer_adds_its_weight(before, after, detail, right.start)
-  prove is_recorded(values, after, joined.start, joined.level)
-  prove every seen in after.seen() { seen == detail or before.seen().has(seen) }
+  prove weight_within(before.kept.seen(), right.start, right.start + 1) == 0
+  offer_adds_its_weight(before.kept, after.kept, detail, right.start)
+  prove is_recorded(values, after.kept, joined.start, joined.level)
+  prove every seen in after.kept.seen() { seen == detail or before.kept.seen().has(seen) }
 }
 
-pub proof fn cutting_is_faithful(
-  blocks: [Block],
-  before: Shortlist,
-  after: Shortlist,
-  values: [Int],
-) {
-  require is_faithful(blocks, before, values), after.is_cut_from(before)
-  claim is_faithful(blocks, after, values)
+internal proof fn cutting_is_faithful(before: Contents, after: Contents, values: [Int]) {
+  require is_faithful(before, values)
+  require after.blocks == before.blocks, after.kept.is_cut_from(before.kept)
 
-  prove every block in blocks { is_recorded(values, after, block.start, block.level) } by {
-    survives_a_cut(values, before, after, block.start, block.level)
+  claim is_faithful(after, values)
+
+  prove every block in before.blocks {
+    is_recorded(values, after.kept, block.start, block.level)
+  } by {
+    survives_a_cut(values, before.kept, after.kept, block.start, block.level)
   }
 }
 

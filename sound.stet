@@ -3,13 +3,22 @@
 
 import ./aligned { is_aligned, level_at, middle_tells_its_level, next_run_is_aligned }
 import ./block {
-  Block, Detail, is_join, joining_keeps_line, lines_up, only_last_may_pair, weight_of,
+  Block, Detail, is_join, joining_keeps_line, lines_up, one_per_level, only_last_may_pair,
+  weight_of,
 }
+import ./contents { Contents }
 import ./energy { energy, most_per_value, pairing_adds_nothing }
 import ./limits { highest_int, lowest_int, widest_gap }
 import ./shortlist { Shortlist }
 
-pub spec fn is_sound(blocks: [Block], kept: Shortlist, size: Int) -> Bool {
+// What holds between a synopsis's calls.
+internal spec fn is_valid(contents: Contents) -> Bool {
+  is_sound(contents) and one_per_level(contents.blocks)
+}
+
+// What also holds partway through an add, when two blocks may be the same size.
+internal spec fn is_sound(contents: Contents) -> Bool {
+  (blocks, kept, size) = (contents.blocks, contents.kept, contents.size())
   0 <= size <= highest_int
     and lines_up(blocks, size)
     and (every block in blocks { block.is_possible() and is_aligned(block.start, block.level) })
@@ -21,24 +30,23 @@ pub spec fn is_sound(blocks: [Block], kept: Shortlist, size: Int) -> Bool {
     and energy(blocks, kept.seen()) + kept.inherited_weight.units() <= size * most_per_value()
 }
 
-pub proof fn new_value_is_sound(blocks: [Block], kept: Shortlist, single: Block) {
-  require is_sound(blocks, kept, single.start), single.start < highest_int
-  require single.level == 0, lowest_int <= single.sum <= highest_int
+internal proof fn new_value_is_sound(before: Contents, after: Contents, value: Int) {
+  require is_sound(before), before.size() < highest_int
+  require after.appends(before, value), lowest_int <= value <= highest_int
 
-  claim is_sound(blocks + [single], kept, single.start + 1)
+  claim is_sound(after) and after.size() == before.size() + 1
+
+  prove weight_of(value, 0) <= most_per_value()
+  prove energy(after.blocks, after.kept.seen())
+    == energy(before.blocks, before.kept.seen()) + weight_of(value, 0)
 }
 
 // The last two blocks can be joined, and their detail has a place and a weight that fit.
-pub proof fn pair_can_be_joined(
-  rest: [Block],
-  left: Block,
-  right: Block,
-  kept: Shortlist,
-  size: Int,
-) {
-  require is_sound(rest + [left, right], kept, size), left.level == right.level
-  require only_last_may_pair(rest + [left, right])
+internal proof fn pair_can_be_joined(contents: Contents) {
+  require is_sound(contents), contents.ends_in_pair(), only_last_may_pair(contents.blocks)
 
+  spec (blocks, kept, size) = (contents.blocks, contents.kept, contents.size())
+  spec (left, right) = (blocks[blocks.size - 2], blocks[blocks.size - 1])
   claim right.start == left.start + (1 << left.level) and size == right.start + (1 << left.level)
   claim left.level < 62 and left.is_possible() and right.is_possible()
   claim is_aligned(left.start, left.level + 1) and level_at(right.start) == left.level + 1
@@ -48,6 +56,8 @@ pub proof fn pair_can_be_joined(
       + weight_of(left.sum - right.sum, left.level + 1)
     <= 1 << 253
 
+  rest = blocks[..blocks.size - 2]
+  prove blocks == rest + [left, right]
   if rest.last() is some(previous) {
     next_run_is_aligned(previous.start, previous.level, left.level + 1)
   }
@@ -58,47 +68,42 @@ pub proof fn pair_can_be_joined(
     <= (rest + [left, right]).sum(block => weight_of(block.sum, block.level))
 }
 
-pub proof fn joining_is_sound(
-  rest: [Block],
-  left: Block,
-  right: Block,
-  joined: Block,
-  before: Shortlist,
-  after: Shortlist,
-  detail: Detail,
-  size: Int,
-) {
-  require is_sound(rest + [left, right], before, size), is_join(joined, left, right)
-  require only_last_may_pair(rest + [left, right])
-  require detail.contrasts(left, right), after.follows(before, detail)
+internal proof fn joining_is_sound(before: Contents, after: Contents, detail: Detail) {
+  require is_sound(before), only_last_may_pair(before.blocks)
+  require after.joins(before, detail), after.kept.follows(before.kept, detail)
 
-  claim is_sound(rest + [joined], after, size)
+  claim is_sound(after) and after.size() == before.size()
 
-  prove after.seen().sum(seen => seen.weight.units())
-    <= (before.seen() + [detail]).sum(seen => seen.weight.units())
+  last = after.blocks.size - 1
+  (rest, joined) = (after.blocks[..last], after.blocks[last])
+  (left, right) = (before.blocks[last], before.blocks[last + 1])
+  prove before.blocks == rest + [left, right] and after.blocks == rest + [joined]
 
-  pair_can_be_joined(rest, left, right, before, size)
-  joining_keeps_line(rest, left, right, joined, size)
+  offered = before.kept.seen() + [detail]
+  prove after.kept.seen().sum(seen => seen.weight.units())
+    <= offered.sum(seen => seen.weight.units())
+
+  pair_can_be_joined(before)
+  joining_keeps_line(rest, left, right, joined, before.size())
   pairing_adds_nothing(left.sum, right.sum, left.level)
   prove joined.is_possible()
-  prove detail.is_possible(size)
-  prove every seen in after.seen() { seen == detail or before.seen().has(seen) }
-  prove every block in rest + [joined] { block.start < right.start }
-  prove energy(rest + [joined], before.seen() + [detail])
-    == energy(rest + [left, right], before.seen())
-  prove energy(rest + [joined], after.seen()) <= energy(rest + [joined], before.seen() + [detail])
+  prove detail.is_possible(before.size())
+  prove every seen in after.kept.seen() { seen == detail or before.kept.seen().has(seen) }
+  prove every block in after.blocks { block.start < right.start }
+  prove energy(after.blocks, offered) == energy(before.blocks, before.kept.seen())
+  prove energy(after.blocks, after.kept.seen()) <= energy(after.blocks, offered)
 }
 
-pub proof fn total_weight_fits(blocks: [Block], kept: Shortlist, size: Int) {
-  require is_sound(blocks, kept, size)
-  claim kept.total_weight() <= 1 << 253
+internal proof fn total_weight_fits(contents: Contents) {
+  require is_sound(contents)
+  claim contents.kept.total_weight() <= 1 << 253
 
-  prove blocks.sum(block => weight_of(block.sum, block.level)) >= 0
+  prove contents.blocks.sum(block => weight_of(block.sum, block.level)) >= 0
 }
 
-pub proof fn cutting_is_sound(blocks: [Block], before: Shortlist, after: Shortlist, size: Int) {
-  require is_sound(blocks, before, size), after.is_cut_from(before)
-  claim is_sound(blocks, after, size)
+internal proof fn cutting_is_sound(before: Contents, after: Contents) {
+  require is_sound(before), after.blocks == before.blocks, after.kept.is_cut_from(before.kept)
+  claim is_sound(after)
 }
 
 // What's kept at a run's middle is a difference that a run of that level could have.
@@ -114,9 +119,10 @@ pub proof fn kept_difference_fits(kept: Shortlist, size: Int, middle: Int) {
 }
 
 // Every number that's saved fits in 126 bits.
-pub proof fn parts_are_small(blocks: [Block], kept: Shortlist, size: Int) {
-  require is_sound(blocks, kept, size)
+internal proof fn parts_are_small(contents: Contents) {
+  require is_sound(contents)
 
+  spec (blocks, kept, size) = (contents.blocks, contents.kept, contents.size())
   claim every block in blocks { -(1 << 125) <= block.sum < 1 << 125 }
   claim every detail in kept.items() { -(1 << 125) <= detail.difference < 1 << 125 }
   claim 0 <= kept.discarded_weight.units() < 1 << 253

@@ -10,12 +10,12 @@ import ./estimate
 import ./fraction { units_in_one }
 import ./layout
 import ./loss { error_is_discarded_weight, no_miss_exceeds_the_sum, square, squared_misses }
-import ./matching { Trail, is_step, same_estimates, settles }
+import ./matching { Trail, is_add, is_step, same_estimates }
 import ./rebuilt { lossless_blocks_are_exact, rebuild, sum_in_units, whole_blocks_are_exact }
 import ./recorded { cutting_is_faithful, is_faithful, joining_is_faithful, new_value_is_faithful }
 import ./shortlist { Shortlist, cut_keeps_the_heaviest, same_lists }
 import ./sound {
-  cutting_is_sound, is_sound, joining_is_sound, new_value_is_sound, pair_can_be_joined,
+  cutting_is_sound, is_sound, is_valid, joining_is_sound, new_value_is_sound, pair_can_be_joined,
   total_weight_fits,
 }
 import ./varints
@@ -52,57 +52,55 @@ spec fn Span.sums_up(self, estimates: [Int]) -> Bool {
 pub type Synopsis {
   // How many values have been added.
   pub readonly size: Int,
-  // The blocks that are still waiting for a partner. They cover the series from the largest to the
-  // smallest, one for each bit that's set in `size`, so a series never needs padding.
-  blocks: List<Block>,
-  kept: Shortlist,
+  internal readonly contents: Contents,
   // The values added since the synopsis was started or restored, for claims to refer to. They take
   // no memory.
   pub readonly values: ProofOnly<List<Int>>,
 }
-  claim is_sound(@blocks, @kept, @size)
-  claim one_per_level(@blocks)
+  claim is_valid(@contents)
+  claim @size == @contents.size()
   claim @values.size <= @size
-  claim if @has_whole_series() { is_faithful(@blocks, @kept, @values) }
+  claim if @has_whole_series() { is_faithful(@contents, @values) }
 
 // Whether `values` goes back to the first value. It does unless some came before a restore.
 pub spec fn Synopsis.has_whole_series(self) -> Bool { @values.size == @size }
 
 // Whether the whole series is known, and no detail of it was discarded.
-spec fn Synopsis.is_exact(self) -> Bool { @has_whole_series() and @kept.is_lossless() }
+spec fn Synopsis.is_exact(self) -> Bool { @has_whole_series() and @contents.kept.is_lossless() }
 
 // The estimate of each value, in a Fraction's units. Every answer is stated in terms of these.
 pub spec fn Synopsis.estimates(self) -> [Int] {
   claim result.size == @size
-  claim result.sum() == @blocks.sum(waiting => waiting.sum) * units_in_one
+  claim result.sum() == @contents.total() * units_in_one
   claim if @has_whole_series() { result.sum() == @values.sum() * units_in_one }
   claim if @is_exact() { result == @values.map(value => value * units_in_one) }
 
-  proof whole_blocks_are_exact(@blocks, @kept, @size, @blocks.size)
+  proof whole_blocks_are_exact(@contents.blocks, @contents.kept, @size, @contents.blocks.size)
   proof if @is_exact() {
-    lossless_blocks_are_exact(@blocks, @kept, @values, @blocks.size)
+    lossless_blocks_are_exact(@contents.blocks, @contents.kept, @values, @contents.blocks.size)
   }
 
-  rebuild(@blocks, @kept)
+  rebuild(@contents.blocks, @contents.kept)
 }
 
 // Starts an empty series that keeps at most `budget` details. Memory is only used as they're found.
 pub fn Synopsis.new(budget: Budget) -> Synopsis {
-  claim result.values == [] and result.kept.budget == budget
+  claim result.values == [] and result.contents.kept.budget == budget
   claim result.has_whole_series()
   claim never panics
   claim terminates
 
-  Synopsis { size: 0, blocks: [], kept: Shortlist.new(budget), values: proof_only([]) }
+  contents = Contents { blocks: [], kept: Shortlist.new(budget) }
+  Synopsis { size: 0, contents, values: proof_only([]) }
 }
 
 // Returns the most details that the synopsis will keep.
 pub fn Synopsis.budget(self) -> Budget {
-  claim result == @kept.budget
+  claim result == @contents.kept.budget
   claim never panics
   claim terminates
 
-  @kept.budget
+  @contents.kept.budget
 }
 
 // Changes the budget, and leaves the synopsis as if it had had the new one from the start. A lower
@@ -132,18 +130,18 @@ pub fn Synopsis.set_budget(edit self, budget: Int) fails BudgetRefusal {
   // until it was filled, a save would be refused as damaged.
   if budget > @budget() and @squared_error() != Fraction.of(0) { fail :already_discarded }
 
-  proof total_weight_fits(@blocks, @kept, @size)
-  @kept.set_budget(budget)
-  proof cut_keeps_the_heaviest(old @kept, @kept)
-  proof cutting_is_sound(@blocks, old @kept, @kept, @size)
-  proof if @values.size == @size { cutting_is_faithful(@blocks, old @kept, @kept, @values) }
+  proof total_weight_fits(@contents)
+  @contents.kept.set_budget(budget)
+  proof cut_keeps_the_heaviest(old @contents.kept, @contents.kept)
+  proof cutting_is_sound(old @contents, @contents)
+  proof if (old self).has_whole_series() { cutting_is_faithful(old @contents, @contents, @values) }
 }
 
 // Adds a value to the end of the series.
 pub fn Synopsis.add(edit self, value: Int) {
-  claim @values == old @values + [value] and @kept.budget == old @kept.budget
+  claim @values == old @values + [value] and @contents.kept.budget == old @contents.kept.budget
   claim @size == old @size + 1
-  claim settles((old self).with_unpaired(value), @contents())
+  claim is_add(old @contents, value, @contents)
   claim @estimates().sum() == (old self).estimates().sum() + value * units_in_one
   claim never panics except [series_is_full]
   claim before series_is_full() { old @size == Int.max_value() }
@@ -151,25 +149,25 @@ pub fn Synopsis.add(edit self, value: Int) {
 
   if @size == Int.max_value() { series_is_full() }
 
-  single = Block { start: @size, level: 0, sum: value }
-  proof new_value_is_sound(@blocks, @kept, single)
-  proof if @has_whole_series() { new_value_is_faithful(@blocks, @kept, @values, single) }
+  @contents.blocks.push(Block { start: @size, level: 0, sum: value })
+  proof new_value_is_sound(old @contents, @contents, value)
+  proof if (old self).has_whole_series() {
+    new_value_is_faithful(old @contents, @contents, @values, value)
+  }
 
   @values = proof_only(@values + [value])
-  @blocks.push(single)
   @size += 1
-  spec unpaired = (old self).with_unpaired(value)
+  spec unpaired = @contents
   spec var trail = Trail { stages: [unpaired] }
-  while has_pair(@blocks) {
-    invariant is_sound(@blocks, @kept, @size) and only_last_may_pair(@blocks)
-    invariant if @values.size == @size { is_faithful(@blocks, @kept, @values) }
-    invariant @blocks.sum(waiting => waiting.sum)
-      == (old @blocks).sum(waiting => waiting.sum) + value
-    invariant trail.leads(unpaired, Contents { size: @size, blocks: @blocks, kept: @kept })
-    decreases @blocks.size
+  while has_pair(@contents.blocks) {
+    invariant is_sound(@contents) and only_last_may_pair(@contents.blocks)
+    invariant if (old self).has_whole_series() { is_faithful(@contents, @values) }
+    invariant @contents.size() == @size and @contents.total() == (old @contents).total() + value
+    invariant trail.leads(unpaired, @contents)
+    decreases @contents.blocks.size
 
-    join_pair(edit @blocks, edit @kept, @values)
-    spec trail.stages += [Contents { size: @size, blocks: @blocks, kept: @kept }]
+    join_pair(edit @contents, @values)
+    spec trail.stages += [@contents]
   }
 }
 
@@ -181,40 +179,37 @@ fn has_pair(blocks: [Block]) -> Bool {
   blocks.size >= 2 and blocks[blocks.size - 2].level == blocks[blocks.size - 1].level
 }
 
-// Replaces the last two blocks with their sum, and offers their difference to the shortlist. It
-// can't be a method, since a Synopsis has only one block of each size. Only the proof looks at
-// `values`.
-fn join_pair(edit blocks: List<Block>, edit kept: Shortlist, values: ProofOnly<List<Int>>) {
-  spec size = reach(old blocks, old blocks.size)
-  proved require blocks.size >= 2 and blocks[blocks.size - 2].level == blocks[blocks.size - 1].level
-  proved require only_last_may_pair(blocks) and is_sound(blocks, kept, size)
+// Replaces the last two blocks with their sum, and offers their difference to the shortlist. Only
+// the proof looks at `values`.
+fn join_pair(edit contents: Contents, values: ProofOnly<List<Int>>) {
+  proved require contents.ends_in_pair()
+  proved require only_last_may_pair(contents.blocks) and is_sound(contents)
 
-  claim blocks.size == old blocks.size - 1 and kept.budget == old kept.budget
-  claim only_last_may_pair(blocks) and is_sound(blocks, kept, size)
-  claim blocks.sum(waiting => waiting.sum) == (old blocks).sum(waiting => waiting.sum)
-  claim is_step(
-    Contents { size, blocks: old blocks, kept: old kept },
-    Contents { size, blocks, kept },
-  )
-  claim if is_faithful(old blocks, old kept, values) { is_faithful(blocks, kept, values) }
+  claim contents.blocks.size == old contents.blocks.size - 1
+  claim contents.kept.budget == old contents.kept.budget
+  claim only_last_may_pair(contents.blocks) and is_sound(contents)
+  claim contents.size() == (old contents).size() and contents.total() == (old contents).total()
+  claim is_step(old contents, contents)
+  claim if is_faithful(old contents, values) { is_faithful(contents, values) }
   claim never panics
 
-  (left, right) = (blocks[blocks.size - 2], blocks[blocks.size - 1])
-  spec rest = blocks[..blocks.size - 2]
-  proof pair_can_be_joined(rest, left, right, kept, size)
+  proof pair_can_be_joined(contents)
+  at = contents.blocks.size - 2
+  (left, right) = (contents.blocks[at], contents.blocks[at + 1])
   (joined, detail) = (join(left, right), contrast(left, right))
-  kept.offer(detail)
-  blocks.truncate(blocks.size - 2)
-  blocks.push(joined)
+  contents.kept.offer(detail)
+  contents.blocks.truncate(at)
+  contents.blocks.push(joined)
 
-  proof joining_is_sound(rest, left, right, joined, old kept, kept, detail, size)
-  proof if is_faithful(old blocks, old kept, values) {
-    joining_is_faithful(rest, left, right, joined, old kept, kept, detail, values)
+  prove contents.joins(old contents, detail)
+  proof joining_is_sound(old contents, contents, detail)
+  proof if is_faithful(old contents, values) {
+    joining_is_faithful(old contents, contents, detail, values)
   }
 }
 
 pub fn Synopsis.add_all(edit self, values: [Int]) {
-  claim @values == old @values + values and @kept.budget == old @kept.budget
+  claim @values == old @values + values and @contents.kept.budget == old @contents.kept.budget
   claim @size == old @size + values.size
   claim @estimates().sum() == (old self).estimates().sum() + values.sum() * units_in_one
   claim never panics except [series_is_full]
@@ -231,12 +226,14 @@ pub fn Synopsis.total(self) -> i128 {
   claim result * units_in_one == @estimates().sum()
   claim if @has_whole_series() { result == @values.sum() }
 
-  prove every count in 0..=@blocks.size {
-    is_possible_sum(@blocks[..count].sum(waiting => waiting.sum), reach(@blocks, count))
-      and 0 <= reach(@blocks, count) <= @size
+  prove every count in 0..=@contents.blocks.size {
+    is_possible_sum(
+      @contents.blocks[..count].sum(waiting => waiting.sum),
+      reach(@contents.blocks, count),
+    ) and 0 <= reach(@contents.blocks, count) <= @size
   }
 
-  @blocks.sum(waiting => waiting.sum)
+  @contents.blocks.sum(waiting => waiting.sum)
 }
 
 // Estimates the value at an index, counted from 0. Returns none if the series has no such index.
@@ -259,7 +256,7 @@ pub fn Synopsis.range_sum(self, start: Int, end: Int) -> Fraction? {
   claim if result is some(sum) { sum.units() == @estimates()[start..end].sum() }
   claim if result is some(sum)
       and @has_whole_series()
-      and (@kept.is_lossless() or end - start == @size) {
+      and (@contents.kept.is_lossless() or end - start == @size) {
     sum.units() == @values[start..end].sum() * units_in_one
   }
 
@@ -338,26 +335,27 @@ fn Synopsis.sum_before(self, position: Int) -> Fraction {
   claim estimate.is_within(result.units(), 1 << 200)
   claim never panics
 
-  estimate.sum_before(@blocks, @kept, position)
+  estimate.sum_before(@contents, position)
 }
 
 // Returns the details that are kept, from the heaviest to the lightest.
 pub fn Synopsis.details(self) -> List<Detail> {
   claim never panics
   claim terminates
-  claim is_permutation(result, @kept.items())
-  claim result.size <= @kept.budget and (@kept.is_lossless() or result.size == @kept.budget)
+  claim is_permutation(result, @contents.kept.items())
+  claim result.size <= @contents.kept.budget
+    and (@contents.kept.is_lossless() or result.size == @contents.kept.budget)
   claim every detail in result { detail.is_possible(@size) }
   claim if @has_whole_series() {
     every detail in result { detail.describes(@values) }
   }
 
-  claim every lost in @kept.discarded {
+  claim every lost in @contents.kept.discarded {
     every detail in result { lost.weight <= detail.weight }
   }
 
   // Of two that weigh the same, the earlier one is kept.
-  claim every lost in @kept.discarded {
+  claim every lost in @contents.kept.discarded {
     every detail in result {
       if lost.weight == detail.weight { detail.middle < lost.middle }
     }
@@ -365,7 +363,7 @@ pub fn Synopsis.details(self) -> List<Detail> {
 
   claim every i in 1..result.size { result[i - 1].weight >= result[i].weight }
 
-  @kept.heaviest_first()
+  @contents.kept.heaviest_first()
 }
 
 // Returns the sum of (value - estimate)² over the whole series. It's exact, and not a bound.
@@ -383,16 +381,17 @@ pub fn Synopsis.squared_error(self) -> Fraction {
   }
 
   claim result.units()
-    == @kept.inherited_weight.units() + @kept.discarded.sum(lost => lost.weight.units())
+    == @contents.kept.inherited_weight.units()
+      + @contents.kept.discarded.sum(lost => lost.weight.units())
   claim if @has_whole_series() {
-    result.units() == @kept.discarded.sum(lost => lost.weight.units())
+    result.units() == @contents.kept.discarded.sum(lost => lost.weight.units())
   }
 
-  claim (result == Fraction.of(0)) == @kept.is_lossless()
-  claim if @has_whole_series() and @kept.budget >= @size - 1 { result == Fraction.of(0) }
+  claim (result == Fraction.of(0)) == @contents.kept.is_lossless()
+  claim if @has_whole_series() and @contents.kept.budget >= @size - 1 { result == Fraction.of(0) }
 
   proof if @has_whole_series() {
-    error_is_discarded_weight(@blocks, @kept, @values)
+    error_is_discarded_weight(@contents.blocks, @contents.kept, @values)
     prove every i in 0..@size {
       square(@values[i] * units_in_one - @estimates()[i]) <= squared_misses(@values, @estimates())
     } by {
@@ -400,28 +399,15 @@ pub fn Synopsis.squared_error(self) -> Fraction {
     }
   }
 
-  prove every lost in @kept.discarded { lost.weight.units() > 0 } by {
+  prove every lost in @contents.kept.discarded { lost.weight.units() > 0 } by {
     prove lost.is_possible(@size) and lost.difference != 0
   }
 
-  @kept.discarded_weight
-}
-
-// All that a synopsis's answers depend on, now or after more adds.
-internal spec fn Synopsis.contents(self) -> Contents {
-  Contents { size: @size, blocks: @blocks, kept: @kept }
-}
-
-// The contents just after a value has become a block of its own.
-internal spec fn Synopsis.with_unpaired(self, value: Int) -> Contents {
-  require Int.min_value() <= value <= Int.max_value() and @size < Int.max_value()
-
-  blocks = @blocks + [Block { start: @size, level: 0, sum: value }]
-  Contents { size: @size + 1, blocks, kept: @kept }
+  @contents.kept.discarded_weight
 }
 
 internal spec fn Synopsis.matches(self, other: Synopsis) -> Bool {
-  @contents().matches(other.contents())
+  @contents.matches(other.contents)
 }
 
 // Returns the bytes to store, in the format that FORMAT.md describes. They depend only on the
@@ -431,7 +417,7 @@ pub fn Synopsis.save(self) -> List<u8> {
   claim never panics
   claim terminates
 
-  envelope.seal(varints.encode(layout.write(@size, @blocks, @kept)))
+  envelope.seal(varints.encode(layout.write(@contents)))
 }
 
 // Returns a synopsis that answers, and carries on, just as the one that was saved would have.
@@ -441,8 +427,8 @@ pub fn Synopsis.restore(bytes: [u8]) -> Synopsis fails Refusal {
   claim terminates
 
   numbers = varints.decode(envelope.open(bytes)) else fail :damaged
-  saved = layout.read(numbers) else fail :damaged
-  Synopsis { size: saved.size, blocks: saved.blocks, kept: saved.kept, values: proof_only([]) }
+  contents = layout.read(numbers) else fail :damaged
+  Synopsis { size: contents.count_values(), contents, values: proof_only([]) }
 }
 
 // Every synopsis's save is accepted, and gives back all that its answers depend on.
@@ -457,7 +443,7 @@ internal proof fn same_values_and_budget_match(a: Synopsis, b: Synopsis) {
 
   claim a.matches(b)
 
-  series_decides_contents(a.contents(), b.contents(), a.values)
+  series_decides_contents(a.contents, b.contents, a.values)
 }
 
 internal proof fn matches_answer_alike(a: Synopsis, b: Synopsis) {
@@ -473,8 +459,8 @@ internal proof fn matches_answer_alike(a: Synopsis, b: Synopsis) {
   claim every count: SpanCount { a.overview(count) == b.overview(count) }
   claim a.save() == b.save()
 
-  same_estimates(a.blocks, a.kept, b.kept)
-  same_lists(a.kept, b.kept)
+  same_estimates(a.contents.blocks, a.contents.kept, b.contents.kept)
+  same_lists(a.contents.kept, b.contents.kept)
   prove a.estimates() == b.estimates()
-  prove layout.write(a.size, a.blocks, a.kept) == layout.write(b.size, b.blocks, b.kept)
+  prove layout.write(a.contents) == layout.write(b.contents)
 }
