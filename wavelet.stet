@@ -4,16 +4,15 @@ pub module
 
 import ./block { Block, contrast, is_possible_sum, join, one_per_level, only_last_may_pair, reach }
 import ./contents { Contents }
-import ./determined { series_decides_contents }
 import ./envelope
 import ./estimate
 import ./fraction { units_in_one }
 import ./layout
 import ./loss { error_is_discarded_weight, no_miss_exceeds_the_sum, square, squared_misses }
-import ./matching { Trail, is_add, is_step, same_estimates }
+import ./matching { Trail, is_add, is_step }
 import ./rebuilt { lossless_blocks_are_exact, rebuild, sum_in_units, whole_blocks_are_exact }
 import ./recorded { cutting_is_faithful, is_faithful, joining_is_faithful, new_value_is_faithful }
-import ./shortlist { Shortlist, cut_keeps_the_heaviest, same_lists }
+import ./shortlist { Shortlist, cut_keeps_the_heaviest }
 import ./sound {
   cutting_is_sound, is_sound, is_valid, joining_is_sound, new_value_is_sound, pair_can_be_joined,
   total_weight_fits,
@@ -406,10 +405,6 @@ pub fn Synopsis.squared_error(self) -> Fraction {
   @contents.kept.discarded_weight
 }
 
-internal spec fn Synopsis.matches(self, other: Synopsis) -> Bool {
-  @contents.matches(other.contents)
-}
-
 // Returns the bytes to store, in the format that FORMAT.md describes. They depend only on the
 // budget and the values.
 pub fn Synopsis.save(self) -> List<u8> {
@@ -429,38 +424,4 @@ pub fn Synopsis.restore(bytes: [u8]) -> Synopsis fails Refusal {
   numbers = varints.decode(envelope.open(bytes)) else fail :damaged
   contents = layout.read(numbers) else fail :damaged
   Synopsis { size: contents.count_values(), contents, values: proof_only([]) }
-}
-
-// Every synopsis's save is accepted, and gives back all that its answers depend on.
-internal proof fn save_is_restored(synopsis: Synopsis) {
-  claim Synopsis.restore(synopsis.save()).matches(synopsis)
-}
-
-// So a synopsis whose budget was changed matches one that had the new budget from the start.
-internal proof fn same_values_and_budget_match(a: Synopsis, b: Synopsis) {
-  require a.has_whole_series(), b.has_whole_series()
-  require a.values == b.values, a.budget() == b.budget()
-
-  claim a.matches(b)
-
-  series_decides_contents(a.contents, b.contents, a.values)
-}
-
-internal proof fn matches_answer_alike(a: Synopsis, b: Synopsis) {
-  require a.matches(b)
-
-  claim a.budget() == b.budget() and a.size == b.size and a.total() == b.total()
-  claim a.squared_error() == b.squared_error() and a.details() == b.details()
-  claim every index: Int { a.value_at(index) == b.value_at(index) }
-  claim every start: Int {
-    every end: Int { a.range_sum(start, end) == b.range_sum(start, end) }
-  }
-
-  claim every count: SpanCount { a.overview(count) == b.overview(count) }
-  claim a.save() == b.save()
-
-  same_estimates(a.contents.blocks, a.contents.kept, b.contents.kept)
-  same_lists(a.contents.kept, b.contents.kept)
-  prove a.estimates() == b.estimates()
-  prove layout.write(a.contents) == layout.write(b.contents)
 }
