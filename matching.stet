@@ -1,7 +1,7 @@
 // Shows that two synopses with matching contents, such as one that was saved and the one that's
 // restored from it, have the same estimates and stay matched. This file is only for proofs.
 
-import ./block { Block, Detail, is_join, one_per_level, share_of }
+import ./block { Block, Detail, one_per_level, share_of }
 import ./contents { Contents }
 import ./rebuilt { rebuild, rebuild_run }
 import ./shortlist { Shortlist, same_differences, same_offer_matches }

@@ -1,8 +1,6 @@
 // Says what a synopsis remembers about its series. This file is only for proofs.
 
-import ./block {
-  Block, Detail, covers, is_join, joining_keeps_line, lines_up, weight_of, weight_within,
-}
+import ./block { Detail, covers, joining_keeps_line, lines_up, weight_of, weight_within }
 import ./contents { Contents }
 import ./shortlist { Shortlist, cut_still_accounts }
 

@@ -3,8 +3,7 @@
 
 import ./aligned { is_aligned, level_at, middle_tells_its_level, next_run_is_aligned }
 import ./block {
-  Block, Detail, is_join, joining_keeps_line, lines_up, one_per_level, only_last_may_pair,
-  weight_of,
+  Detail, joining_keeps_line, lines_up, one_per_level, only_last_may_pair, weight_of,
 }
 import ./contents { Contents }
 import ./energy { energy, most_per_value, pairing_adds_nothing }

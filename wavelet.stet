@@ -2,21 +2,19 @@
 
 pub module
 
-import ./block { Block, contrast, is_possible_sum, join, one_per_level, only_last_may_pair, reach }
+import ./block { is_possible_sum, reach }
 import ./contents { Contents }
 import ./envelope
 import ./estimate
 import ./fraction { units_in_one }
 import ./layout
 import ./loss { error_is_discarded_weight, no_miss_exceeds_the_sum, square, squared_misses }
-import ./matching { Trail, is_add, is_step }
+import ./matching { is_add }
+import ./pairing
 import ./rebuilt { lossless_blocks_are_exact, rebuild, sum_in_units, whole_blocks_are_exact }
-import ./recorded { cutting_is_faithful, is_faithful, joining_is_faithful, new_value_is_faithful }
+import ./recorded { cutting_is_faithful, is_faithful }
 import ./shortlist { Shortlist, cut_keeps_the_heaviest }
-import ./sound {
-  cutting_is_sound, is_sound, is_valid, joining_is_sound, new_value_is_sound, pair_can_be_joined,
-  total_weight_fits,
-}
+import ./sound { cutting_is_sound, is_valid, total_weight_fits }
 import ./varints
 
 pub type Budget = shortlist.Budget
@@ -148,65 +146,15 @@ pub fn Synopsis.add(edit self, value: Int) {
 
   if @size == Int.max_value() { series_is_full() }
 
-  @contents.blocks.push(Block { start: @size, level: 0, sum: value })
-  proof new_value_is_sound(old @contents, @contents, value)
-  proof if (old self).has_whole_series() {
-    new_value_is_faithful(old @contents, @contents, @values, value)
-  }
-
+  pairing.add(edit @contents, @size, value, @values)
   @values = proof_only(@values + [value])
   @size += 1
-  spec unpaired = @contents
-  spec var trail = Trail { stages: [unpaired] }
-  while has_pair(@contents.blocks) {
-    invariant is_sound(@contents) and only_last_may_pair(@contents.blocks)
-    invariant if (old self).has_whole_series() { is_faithful(@contents, @values) }
-    invariant @contents.size() == @size and @contents.total() == (old @contents).total() + value
-    invariant trail.leads(unpaired, @contents)
-    decreases @contents.blocks.size
-
-    join_pair(edit @contents, @values)
-    spec trail.stages += [@contents]
-  }
 }
 
 // At a billion values a second, it would take 292 years to get here.
 fn series_is_full() -> never { panic("a series can't have more than 2^63 - 1 values") }
 
-// Whether the last two blocks are the same size.
-fn has_pair(blocks: [Block]) -> Bool {
-  blocks.size >= 2 and blocks[blocks.size - 2].level == blocks[blocks.size - 1].level
-}
-
-// Replaces the last two blocks with their sum, and offers their difference to the shortlist. Only
-// the proof looks at `values`.
-fn join_pair(edit contents: Contents, values: ProofOnly<List<Int>>) {
-  proved require contents.ends_in_pair()
-  proved require only_last_may_pair(contents.blocks) and is_sound(contents)
-
-  claim contents.blocks.size == old contents.blocks.size - 1
-  claim contents.kept.budget == old contents.kept.budget
-  claim only_last_may_pair(contents.blocks) and is_sound(contents)
-  claim contents.size() == (old contents).size() and contents.total() == (old contents).total()
-  claim is_step(old contents, contents)
-  claim if is_faithful(old contents, values) { is_faithful(contents, values) }
-  claim never panics
-
-  proof pair_can_be_joined(contents)
-  at = contents.blocks.size - 2
-  (left, right) = (contents.blocks[at], contents.blocks[at + 1])
-  (joined, detail) = (join(left, right), contrast(left, right))
-  contents.kept.offer(detail)
-  contents.blocks.truncate(at)
-  contents.blocks.push(joined)
-
-  prove contents.joins(old contents, detail)
-  proof joining_is_sound(old contents, contents, detail)
-  proof if is_faithful(old contents, values) {
-    joining_is_faithful(old contents, contents, detail, values)
-  }
-}
-
+// Adds each of the values in turn.
 pub fn Synopsis.add_all(edit self, values: [Int]) {
   claim @values == old @values + values and @contents.kept.budget == old @contents.kept.budget
   claim @size == old @size + values.size

@@ -1,5 +1,6 @@
 // These tests look inside a synopsis. Those that only make its calls are in test/.
 
+import ./block { Block }
 import ./test/helpers { synopsis_of }
 
 test "at most one block waits at each scale" {
