@@ -5,11 +5,12 @@ pub module
 import ./block { is_possible_sum, reach }
 import ./contents { Contents }
 import ./envelope
-import ./estimate
+import ./estimate { sum_before }
 import ./fraction { units_in_one }
 import ./layout
 import ./loss { error_is_discarded_weight, no_miss_exceeds_the_sum, square, squared_misses }
 import ./matching { is_add }
+import ./overview { boundary }
 import ./pairing
 import ./rebuilt { lossless_blocks_are_exact, rebuild, sum_in_units, whole_blocks_are_exact }
 import ./recorded { cutting_is_faithful, is_faithful }
@@ -21,6 +22,7 @@ pub type Budget = shortlist.Budget
 pub type Detail = block.Detail
 pub type Fraction = fraction.Fraction
 pub type Refusal = envelope.Refusal
+pub type Span = overview.Span
 
 pub type SpanCount = Int where it >= 1
 
@@ -34,16 +36,6 @@ pub BudgetRefusal is Shown {
       :already_discarded => "the budget can't be raised, since details have already been discarded"
     }
   }
-}
-
-// One part of an overview, with the estimated sum of the values in start..end.
-pub data Span { start: Int, end: Int, sum: Fraction } where 0 <= start < end
-
-// Returns the float that's nearest to the mean of the span's estimates.
-pub fn Span.mean(self) -> F64 { @sum.divide_to_float(@end - @start) }
-
-spec fn Span.sums_up(self, estimates: [Int]) -> Bool {
-  @end <= estimates.size and @sum.units() == estimates[@start..@end].sum()
 }
 
 pub type Synopsis {
@@ -214,7 +206,7 @@ pub fn Synopsis.range_sum(self, start: Int, end: Int) -> Fraction? {
     sum_in_units(@values, start, end)
   }
 
-  @sum_before(end).small_minus(@sum_before(start))
+  sum_before(@contents, end).small_minus(sum_before(@contents, start))
 }
 
 // Divides the series into `count` spans, whose widths differ by at most 1. A series that's too
@@ -238,51 +230,7 @@ pub fn Synopsis.overview(self, count: SpanCount) -> List<Span> {
   claim every i in 1..result.size { result[i].start == result[i - 1].end }
   claim every span in result { 0 <= span.end - span.start - @size / result.size <= 1 }
 
-  parts = min(count, @size)
-  var spans = List<Span>(), start = 0, before_start = Fraction.of(0)
-  for part in 0..parts {
-    invariant spans.size == part and start == boundary(@size, parts, part)
-    invariant every i, span in spans {
-      span.start == boundary(@size, parts, i) and span.end == boundary(@size, parts, i + 1)
-    }
-
-    invariant 0 <= start <= @size and before_start.units() == @estimates()[..start].sum()
-    invariant every span in spans { span.sums_up(@estimates()) }
-    invariant every span in spans { 0 <= span.end - span.start - @size / parts <= 1 }
-
-    // An importer's `must not panic` needs this to see that a span's sum can't overflow.
-    invariant estimate.is_within(before_start.units(), 1 << 200)
-
-    proof boundaries_are_even(@size, parts, part)
-    end = Int(i128(@size) * (part + 1) / parts)
-    before_end = @sum_before(end)
-    spans.push(Span { start, end, sum: before_end.small_minus(before_start) })
-    (start, before_start) = (end, before_end)
-  }
-
-  spans
-}
-
-// Where one of an overview's spans starts, and the one before it ends.
-spec fn boundary(size: Int, parts: Int, part: Int) -> Int {
-  if parts > 0 { size * part / parts } else { 0 }
-}
-
-proof fn boundaries_are_even(size: Int, parts: Int, part: Int) {
-  require 0 <= part < parts <= size
-
-  spec (start, end) = (boundary(size, parts, part), boundary(size, parts, part + 1))
-  claim 0 <= start < end <= size
-  claim 0 <= end - start - size / parts <= 1
-}
-
-fn Synopsis.sum_before(self, position: Int) -> Fraction {
-  require 0 <= position <= @size
-  claim result.units() == @estimates()[..position].sum()
-  claim estimate.is_within(result.units(), 1 << 200)
-  claim never panics
-
-  estimate.sum_before(@contents, position)
+  overview.divide(@contents, @size, min(count, @size))
 }
 
 // Returns the details that are kept, from the heaviest to the lightest.
