@@ -5,7 +5,7 @@ import ./aligned { is_aligned, middle_tells_its_level }
 import ./block { Block, Detail, block_is_highest_bit, covers, one_per_level, reach, weight_within }
 import ./contents { Contents }
 import ./recorded { is_faithful, is_recorded }
-import ./shortlist { Shortlist, same_offers_match }
+import ./shortlist { Shortlist, seen_decides_shortlist }
 import ./sound { is_valid }
 
 internal proof fn series_decides_contents(a: Contents, b: Contents, values: [Int]) {
@@ -26,7 +26,7 @@ internal proof fn series_decides_contents(a: Contents, b: Contents, values: [Int
     is_seen_in_blocks(b, values, detail, b.blocks.size)
   }
 
-  same_offers_match(a.kept, b.kept)
+  seen_decides_shortlist(a.kept, b.kept)
 }
 
 proof fn same_blocks(a: [Block], b: [Block], values: [Int], count: Int) {

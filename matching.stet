@@ -4,7 +4,7 @@
 import ./block { Block, Detail, one_per_level, share_of }
 import ./contents { Contents }
 import ./rebuilt { rebuild, rebuild_run }
-import ./shortlist { Shortlist, same_differences, same_offer_matches }
+import ./shortlist { Shortlist, offer_keeps_match, same_differences }
 
 pub proof fn same_estimates(blocks: [Block], a: Shortlist, b: Shortlist) {
   require a.matches(b)
@@ -65,7 +65,7 @@ proof fn steps_match(a: Contents, b: Contents, after_a: Contents, after_b: Conte
       after_a.kept.matches(after_b.kept)
     }
   } by {
-    same_offer_matches(a.kept, b.kept, after_a.kept, after_b.kept, detail)
+    offer_keeps_match(a.kept, b.kept, after_a.kept, after_b.kept, detail)
   }
 }
 

@@ -163,10 +163,8 @@ internal fn Shortlist.resume(
 internal fn Shortlist.offer(edit self, detail: Detail) {
   proved require every other in @seen() { other.middle != detail.middle }
   proved require detail.weight.units() >= 0
-  proved require (@seen() + [detail]).sum(other => other.weight.units()) + @inherited_weight.units()
-    <= 1 << 253
+  proved require @total_weight() + detail.weight.units() <= 1 << 253
 
-  claim @accounts_for(detail.middle, detail.difference)
   claim @follows(old self, detail)
   claim @results_from(old self, detail)
 
@@ -183,28 +181,22 @@ internal fn Shortlist.offer(edit self, detail: Detail) {
   // A detail that's missing is read as 0, so keeping this one would waste the budget.
   if detail.difference == 0 { return }
 
-  prove @items().sum(other => other.weight.units()) >= 0
-  prove 0 <= @discarded_weight.units() <= (1 << 253) - detail.weight.units()
+  proof total_bounds_discarded_weight(self)
   if @details.size < @budget {
     @details.push(detail, ranks_below)
     @differences[detail.middle] = detail.difference
   } else if @details.peek() is some(lightest) and ranks_below(lightest, detail) {
-    prove 0 <= lightest.weight.units() <= @items().sum(other => other.weight.units())
-    prove 0 <= @discarded_weight.units() <= (1 << 253) - lightest.weight.units()
     evicted = @details.replace_first(detail, ranks_below)
     prove evicted == lightest
-    prove @items().count(other => other.middle == evicted.middle) == 0
-    prove every other in @items() { other.middle != evicted.middle }
+    proof can_be_discarded(old self, evicted, [detail], @items())
 
     // One key goes and a new one comes, so the map stays the same size.
     prove @has(evicted.middle) and not @has(detail.middle)
     _ = @differences.swap_remove(evicted.middle)
     @differences[detail.middle] = detail.difference
-    @discarded_weight = @discarded_weight.small_plus(evicted.weight)
-    @discarded = proof_only(@discarded + [evicted])
+    record_discard(edit @discarded_weight, edit @discarded, evicted)
   } else {
-    @discarded_weight = @discarded_weight.small_plus(detail.weight)
-    @discarded = proof_only(@discarded + [detail])
+    record_discard(edit @discarded_weight, edit @discarded, detail)
   }
 }
 
@@ -248,16 +240,53 @@ fn Shortlist.discard_lightest(edit self) {
   claim @total_weight() == (old self).total_weight()
   claim never panics
 
+  proof total_bounds_discarded_weight(self)
   lightest = @details.pop(ranks_below) else panic("there's a detail to discard")
-  prove 0 <= lightest.weight.units() <= (old self).items().sum(other => other.weight.units())
-  prove 0 <= @discarded_weight.units() <= (1 << 253) - lightest.weight.units()
-  prove @items().count(other => other.middle == lightest.middle) == 0
-  prove every other in @items() { other.middle != lightest.middle }
-  prove @has(lightest.middle)
+  proof can_be_discarded(old self, lightest, [], @items())
   _ = @differences.swap_remove(lightest.middle)
-  @discarded_weight = @discarded_weight.small_plus(lightest.weight)
-  @discarded = proof_only(@discarded + [lightest])
+  record_discard(edit @discarded_weight, edit @discarded, lightest)
   @budget = @details.size
+}
+
+// This can't be a method, since a shortlist's claims don't hold partway through a discard.
+fn record_discard(edit weight: Fraction, edit discarded: ProofOnly<List<Detail>>, lost: Detail) {
+  proved require weight.is_small() and lost.weight.is_small()
+
+  claim weight.units() == (old weight).units() + lost.weight.units()
+  claim discarded == old discarded + [lost]
+
+  weight = weight.small_plus(lost.weight)
+  discarded = proof_only(discarded + [lost])
+}
+
+proof fn total_bounds_discarded_weight(kept: Shortlist) {
+  claim 0 <= kept.discarded_weight.units() <= kept.total_weight()
+
+  prove kept.items().sum(detail => detail.weight.units()) >= 0
+}
+
+// The lightest detail has left the heap, and any heavier ones have been `added`. None of the `rest`
+// shares its key in the map, or ranks below what's discarded, and its weight is within the total.
+proof fn can_be_discarded(before: Shortlist, lightest: Detail, added: [Detail], rest: [Detail]) {
+  require before.items().first() == lightest
+  require is_permutation(rest + [lightest], before.items() + added)
+  require every other in added {
+    other.middle != lightest.middle and ranks_below(lightest, other)
+  }
+
+  claim before.has(lightest.middle) and rest.count(other => other.middle == lightest.middle) == 0
+  claim every other in rest { other.middle != lightest.middle }
+  claim every other in rest {
+    added.has(other) or before.differences.get(other.middle) == other.difference
+  }
+
+  claim every lost in before.discarded + [lightest] {
+    every other in rest {
+      lost.weight <= other.weight and (lost.weight < other.weight or lost.middle > other.middle)
+    }
+  }
+
+  claim 0 <= lightest.weight.units() <= before.total_weight()
 }
 
 // Returns the difference of the detail that has this middle, if it's kept.
@@ -265,7 +294,6 @@ pub fn Shortlist.difference_at(self, middle: Int) -> i128? { @differences.get(mi
 
 pub fn Shortlist.heaviest_first(self) -> List<Detail> {
   claim is_permutation(result, @items())
-  claim every i in 1..result.size { result[i - 1].weight >= result[i].weight }
   claim every i in 1..result.size { ranks_below(result[i], result[i - 1]) }
 
   var details = copy @details.unordered()
@@ -310,7 +338,7 @@ pub proof fn same_lists(a: Shortlist, b: Shortlist) {
 }
 
 // Each discards the detail that ranks below all the rest, and there's only one of those.
-pub proof fn same_offer_matches(
+pub proof fn offer_keeps_match(
   a: Shortlist,
   b: Shortlist,
   after_a: Shortlist,
@@ -377,7 +405,7 @@ proof fn leaders_come_first(leaders: [Detail], rest: [Detail], all: [Detail]) {
 }
 
 // Neither the order of the offers nor any earlier budget makes a difference.
-pub proof fn same_offers_match(a: Shortlist, b: Shortlist) {
+pub proof fn seen_decides_shortlist(a: Shortlist, b: Shortlist) {
   require a.budget == b.budget, a.inherited_weight == b.inherited_weight
   require is_permutation(a.seen(), b.seen())
 

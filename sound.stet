@@ -50,10 +50,7 @@ internal proof fn pair_can_be_joined(contents: Contents) {
   claim left.level < 62 and left.is_possible() and right.is_possible()
   claim is_aligned(left.start, left.level + 1) and level_at(right.start) == left.level + 1
   claim every detail in kept.seen() { detail.middle != right.start }
-  claim kept.seen().sum(detail => detail.weight.units())
-      + kept.inherited_weight.units()
-      + weight_of(left.sum - right.sum, left.level + 1)
-    <= 1 << 253
+  claim kept.total_weight() + weight_of(left.sum - right.sum, left.level + 1) <= 1 << 253
 
   rest = blocks[..blocks.size - 2]
   prove blocks == rest + [left, right]
