@@ -6,9 +6,6 @@
 
 import ./block { Block, Detail, weight_of }
 
-// The square of the Int that's furthest from 0, in a Fraction's units.
-pub spec fn most_per_value() -> Int { 1 << 190 }
-
 pub spec fn energy(blocks: [Block], details: [Detail]) -> Int {
   blocks.sum(block => weight_of(block.sum, block.level))
     + details.sum(detail => detail.weight.units())

@@ -4,7 +4,9 @@ import ./aligned { is_aligned, middle_tells_its_level }
 import ./block { Block, first_blocks_are_possible, per_value, reach, share_of }
 import ./contents { Contents }
 import ./fraction { Fraction, product, units_in_one }
-import ./limits { highest_int }
+import ./limits {
+  highest_int, most_inside_block, most_of_blocks, most_per_term, most_share, most_sum,
+}
 import ./rebuilt {
   excess, rebuild, rebuild_block, starts_with_first_blocks, sum_of_prefix, whole_blocks_are_exact,
 }
@@ -17,7 +19,7 @@ internal fn sum_before(contents: Contents, position: Int) -> Fraction {
 
   spec estimates = rebuild(contents.blocks, contents.kept)
   claim estimates.size == contents.size() and result.units() == estimates[..position].sum()
-  claim is_within(result.units(), 1 << 200)
+  claim is_within(result.units(), most_sum())
   claim never panics
 
   spec (blocks, kept, size) = (contents.blocks, contents.kept, contents.size())
@@ -30,7 +32,7 @@ internal fn sum_before(contents: Contents, position: Int) -> Fraction {
     // Whole blocks sum to what that many Ints could, so adding one more can't overflow.
     proof first_blocks_are_possible(blocks, size, index)
     proof first_blocks_are_possible(blocks, size, index + 1)
-    prove is_within(sum.units(), 1 << 190)
+    prove is_within(sum.units(), most_of_blocks())
     if position < block.end() {
       spec (before, inside) = (rebuild(blocks[..index], kept), rebuild_block(block, kept))
       proof whole_blocks_are_exact(blocks, kept, size, index)
@@ -60,7 +62,7 @@ fn sum_inside(block: Block, kept: Shortlist, position: Int) -> Fraction {
 
   spec wanted = rebuild_block(block, kept)[..position - block.start].sum()
   claim result.units() == wanted
-  claim is_within(result.units(), 63 * (1 << 189))
+  claim is_within(result.units(), most_inside_block())
   claim never panics
 
   proof sum_of_prefix(
@@ -75,7 +77,7 @@ fn sum_inside(block: Block, kept: Shortlist, position: Int) -> Fraction {
   var start = block.start, level = block.level
   while level > 0 {
     invariant sum.units() + excess(kept, start, level, position - start) == wanted
-    invariant is_within(sum.units(), (63 - level) * (1 << 189))
+    invariant is_within(sum.units(), (63 - level) * most_per_term())
 
     decreases level
 
@@ -103,5 +105,8 @@ pub spec fn is_within(n: Int, limit: Int) -> Bool { -limit <= n <= limit }
 
 proof fn product_is_bounded(share: i128, count: Int) {
   require 0 <= count <= 1 << 62
-  claim is_within(share * count, 1 << 189)
+  claim is_within(share * count, most_per_term())
+
+  // Without this step, an importer's search gives up.
+  prove is_within(share * count, most_share() * count)
 }

@@ -19,6 +19,9 @@ pub Fraction is Ordered
 // The number times 2^64.
 pub spec fn Fraction.units(self) -> Int { (@high * units_in_one + @middle) * units_in_one + @low }
 
+// The first count of units that's too high for a Fraction.
+spec fn units_limit() -> Int { 1 << 255 }
+
 pub fn Fraction.of(whole: i128) -> Fraction {
   claim result.units() == whole * units_in_one
   claim never panics
@@ -65,8 +68,10 @@ pub fn Fraction.minus(self, other: Fraction) -> Fraction {
   Fraction { high: add_with_carry(@high, -1 - other.high, 1 + borrow), middle, low }
 }
 
-// Whether the number is within a quarter of a Fraction's range, as all of a synopsis's are.
-internal spec fn Fraction.is_small(self) -> Bool { -(1 << 253) <= @units() <= 1 << 253 }
+// A quarter of a Fraction's range, in units. limits.stet shows that a synopsis stays within it.
+internal spec fn most_small() -> Int { units_limit() / 4 }
+
+internal spec fn Fraction.is_small(self) -> Bool { -most_small() <= @units() <= most_small() }
 
 // A synopsis uses this and `small_minus`, which can't overflow. If it shared the guards of `plus`
 // and `minus`, `must not panic` would refuse it in any program that did arithmetic of its own.
@@ -176,7 +181,7 @@ pub proof fn compares_by_value(a: Fraction, b: Fraction) {
 }
 
 // Whether a Fraction can hold this many units.
-spec fn fits(units: Int) -> Bool { -(1 << 255) <= units < 1 << 255 }
+spec fn fits(units: Int) -> Bool { -units_limit() <= units < units_limit() }
 
 // The methods' own claims are about calls that return. These say that every call does, unless no
 // Fraction could hold its answer.

@@ -7,15 +7,18 @@ import ./block {
   weight_of,
 }
 import ./contents { Contents }
-import ./energy { energy, most_per_value }
+import ./energy { energy }
 import ./fraction { Fraction, product, units_in_one }
-import ./limits { highest_int }
+import ./limits { highest_int, most_per_value }
 import ./shortlist { Shortlist }
 import ./sound { is_sound, is_valid, parts_are_small }
 import ./varints
 
 // The budget, the size and the error's three words come before the sums.
 const sums_at = 5
+
+// The square of the lowest Int.
+const largest_square: i128 = 1 << 126
 
 // Whether these are the numbers for contents whose details, in order, are the ones given.
 spec fn lays_out(numbers: [i128], contents: Contents, details: [Detail]) -> Bool {
@@ -311,7 +314,7 @@ fn is_too_heavy(size: Int, blocks: [Block], details: [Detail], error: Fraction) 
   weights = [error] + of_blocks + of_details
 
   // The weights are taken away one at a time, since their sum may not fit in a Fraction.
-  var room = product(units_in_one * size, 1 << 126)
+  var room = product(units_in_one * size, largest_square)
   prove every weight in weights { weight.units() >= 0 }
   prove weights.sum(weight => weight.units()) == energy(blocks, details) + error.units()
   for index, weight in weights {

@@ -3,6 +3,7 @@
 import ./contents { Contents }
 import ./estimate { is_within, sum_before }
 import ./fraction { Fraction }
+import ./limits { most_sum }
 import ./rebuilt { rebuild }
 import ./sound { is_sound }
 
@@ -41,7 +42,7 @@ internal fn divide(contents: Contents, size: Int, parts: Int) -> List<Span> {
     invariant every span in spans { 0 <= span.end - span.start - size / parts <= 1 }
 
     // An importer's `must not panic` needs this to see that a span's sum can't overflow.
-    invariant is_within(before_start.units(), 1 << 200)
+    invariant is_within(before_start.units(), most_sum())
 
     proof boundaries_are_even(size, parts, part)
     end = Int(i128(size) * (part + 1) / parts)

@@ -2,6 +2,7 @@
 
 import ./block { Detail, is_in_order }
 import ./fraction { Fraction }
+import ./limits { most_weight }
 
 pub type Budget = Int where it >= 0
 
@@ -163,7 +164,7 @@ internal fn Shortlist.resume(
 internal fn Shortlist.offer(edit self, detail: Detail) {
   proved require every other in @seen() { other.middle != detail.middle }
   proved require detail.weight.units() >= 0
-  proved require @total_weight() + detail.weight.units() <= 1 << 253
+  proved require @total_weight() + detail.weight.units() <= most_weight()
 
   claim @follows(old self, detail)
   claim @results_from(old self, detail)
@@ -203,7 +204,7 @@ internal fn Shortlist.offer(edit self, detail: Detail) {
 // Discards the lightest details until the rest fit in a new budget.
 internal fn Shortlist.set_budget(edit self, budget: Budget) {
   proved require budget <= @budget or @is_lossless()
-  proved require @total_weight() <= 1 << 253
+  proved require @total_weight() <= most_weight()
 
   claim @budget == budget and @items().size == min(budget, (old self).items().size)
   claim @is_cut_from(old self)
@@ -212,7 +213,7 @@ internal fn Shortlist.set_budget(edit self, budget: Budget) {
 
   @peak_size = max(@peak_size, @details.size)
   while @details.size > budget {
-    invariant @is_cut_from(old self) and @total_weight() <= 1 << 253
+    invariant @is_cut_from(old self) and @total_weight() <= most_weight()
     invariant @details.size >= min(budget, (old self).items().size)
     invariant @details.size >= budget or @is_lossless()
     decreases @details.size
@@ -232,7 +233,7 @@ internal fn Shortlist.set_budget(edit self, budget: Budget) {
 
 // The budget comes down to the details that are left, since a shortlist that has lost one is full.
 fn Shortlist.discard_lightest(edit self) {
-  proved require @items().size > 0 and @total_weight() <= 1 << 253
+  proved require @items().size > 0 and @total_weight() <= most_weight()
 
   // This stands alone, since an importer's `must terminate` can only use a short claim.
   claim @details.size == old @details.size - 1

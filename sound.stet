@@ -6,9 +6,10 @@ import ./block {
   Detail, joining_keeps_line, lines_up, one_per_level, only_last_may_pair, weight_of,
 }
 import ./contents { Contents }
-import ./energy { energy, most_per_value, pairing_adds_nothing }
-import ./limits { highest_int, lowest_int, widest_gap }
+import ./energy { energy, pairing_adds_nothing }
+import ./limits { highest_int, lowest_int, most_per_value, most_weight, widest_gap }
 import ./shortlist { Shortlist }
+import ./varints
 
 // What holds between a synopsis's calls.
 internal spec fn is_valid(contents: Contents) -> Bool {
@@ -50,7 +51,7 @@ internal proof fn pair_can_be_joined(contents: Contents) {
   claim left.level < 62 and left.is_possible() and right.is_possible()
   claim is_aligned(left.start, left.level + 1) and level_at(right.start) == left.level + 1
   claim every detail in kept.seen() { detail.middle != right.start }
-  claim kept.total_weight() + weight_of(left.sum - right.sum, left.level + 1) <= 1 << 253
+  claim kept.total_weight() + weight_of(left.sum - right.sum, left.level + 1) <= most_weight()
 
   rest = blocks[..blocks.size - 2]
   prove blocks == rest + [left, right]
@@ -92,7 +93,7 @@ internal proof fn joining_is_sound(before: Contents, after: Contents, detail: De
 
 internal proof fn total_weight_fits(contents: Contents) {
   require is_sound(contents)
-  claim contents.kept.total_weight() <= 1 << 253
+  claim contents.kept.total_weight() <= most_weight()
 
   prove contents.blocks.sum(block => weight_of(block.sum, block.level)) >= 0
 }
@@ -114,14 +115,14 @@ pub proof fn kept_difference_fits(kept: Shortlist, size: Int, middle: Int) {
   }
 }
 
-// Every number that's saved fits in 126 bits.
+// Every number that's saved fits in a varint, including the error's high word.
 internal proof fn parts_are_small(contents: Contents) {
   require is_sound(contents)
 
   spec (blocks, kept, size) = (contents.blocks, contents.kept, contents.size())
-  claim every block in blocks { -(1 << 125) <= block.sum < 1 << 125 }
-  claim every detail in kept.items() { -(1 << 125) <= detail.difference < 1 << 125 }
-  claim 0 <= kept.discarded_weight.units() < 1 << 253
+  claim every block in blocks { varints.fits(block.sum) }
+  claim every detail in kept.items() { varints.fits(detail.difference) }
+  claim 0 <= kept.discarded_weight.units() < most_weight()
 
   prove blocks.sum(block => weight_of(block.sum, block.level)) >= 0
   prove kept.items().sum(detail => detail.weight.units()) >= 0
