@@ -107,6 +107,6 @@ proof fn product_is_bounded(share: i128, count: Int) {
   require 0 <= count <= 1 << 62
   claim is_within(share * count, most_per_term())
 
-  // Without this step, an importer's search gives up.
+  // Without this step, an importer's search gives up (see IMPORTERS.md).
   prove is_within(share * count, most_share() * count)
 }

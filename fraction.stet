@@ -73,8 +73,8 @@ internal spec fn most_small() -> Int { units_limit() / 4 }
 
 internal spec fn Fraction.is_small(self) -> Bool { -most_small() <= @units() <= most_small() }
 
-// A synopsis uses this and `small_minus`, which can't overflow. If it shared the guards of `plus`
-// and `minus`, `must not panic` would refuse it in any program that did arithmetic of its own.
+// A synopsis uses this and `small_minus`, which can't overflow. They mustn't share a guard with
+// `plus` and `minus`, which can (see IMPORTERS.md).
 internal fn Fraction.small_plus(self, other: Fraction) -> Fraction {
   proved require @is_small() and other.is_small()
   claim result.units() == @units() + other.units()

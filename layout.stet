@@ -122,6 +122,8 @@ internal fn read(numbers: [i128]) -> Contents? {
   contents
 }
 
+// These two lemmas keep `read`'s own search short (see IMPORTERS.md).
+
 // A true save isn't too heavy, since its error is the weight of the details that it left out.
 proof fn what_is_written_is_light(original: Contents, details: [Detail]) {
   require is_sound(original), is_permutation(details, original.kept.items())
@@ -135,6 +137,7 @@ proof fn what_is_written_is_light(original: Contents, details: [Detail]) {
     == energy(blocks, kept.seen()) + kept.inherited_weight.units()
 }
 
+// The checks that `read` makes are enough.
 proof fn what_is_read_is_sound(contents: Contents, size: Int, details: [Detail]) {
   spec (blocks, kept) = (contents.blocks, contents.kept)
 
@@ -307,7 +310,7 @@ fn is_too_heavy(size: Int, blocks: [Block], details: [Detail], error: Fraction) 
   of_blocks = blocks.map(block => weigh(block.sum, block.level))
   of_details = details.map(detail => detail.weight)
 
-  // Unless each list's sum is proved by itself, an importer's search gives up on their total.
+  // Unless each list's sum is proved by itself, an importer's search gives up (see IMPORTERS.md).
   prove of_blocks.sum(weight => weight.units())
     == blocks.sum(block => weight_of(block.sum, block.level))
   prove of_details.sum(weight => weight.units()) == details.sum(detail => detail.weight.units())

@@ -3,8 +3,7 @@
 
 import ./fraction { most_small }
 
-// A `proved require` that calls ordinary code, even `Int.max_value()`, is only proved given that
-// the call returns. An importer's `must not panic` then refuses each guard that depends on it.
+// Specs use these constants, since a `proved require` mustn't call code (see IMPORTERS.md).
 internal const lowest_int = Int.min_value()
 internal const highest_int = Int.max_value()
 

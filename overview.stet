@@ -1,9 +1,8 @@
 // Divides a series into spans of nearly equal width, and estimates their sums.
 
 import ./contents { Contents }
-import ./estimate { is_within, sum_before }
+import ./estimate { sum_before }
 import ./fraction { Fraction }
-import ./limits { most_sum }
 import ./rebuilt { rebuild }
 import ./sound { is_sound }
 
@@ -40,9 +39,6 @@ internal fn divide(contents: Contents, size: Int, parts: Int) -> List<Span> {
     invariant 0 <= start <= size and before_start.units() == estimates[..start].sum()
     invariant every span in spans { span.sums_up(estimates) }
     invariant every span in spans { 0 <= span.end - span.start - size / parts <= 1 }
-
-    // An importer's `must not panic` needs this to see that a span's sum can't overflow.
-    invariant is_within(before_start.units(), most_sum())
 
     proof boundaries_are_even(size, parts, part)
     end = Int(i128(size) * (part + 1) / parts)

@@ -46,9 +46,11 @@ fn has_pair(blocks: [Block]) -> Bool {
 // Replaces the last two blocks with their sum, and offers their difference to the shortlist. Only
 // the proof looks at `values`.
 fn join_pair(edit contents: Contents, values: ProofOnly<List<Int>>) {
+  // This mustn't call `has_pair`, which is code (see IMPORTERS.md).
   proved require contents.ends_in_pair()
   proved require only_last_may_pair(contents.blocks) and is_sound(contents)
 
+  // This ends `add`'s loop, so it stands alone (see IMPORTERS.md).
   claim contents.blocks.size == old contents.blocks.size - 1
   claim contents.kept.budget == old contents.kept.budget
   claim only_last_may_pair(contents.blocks) and is_sound(contents)

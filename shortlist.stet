@@ -233,9 +233,10 @@ internal fn Shortlist.set_budget(edit self, budget: Budget) {
 
 // The budget comes down to the details that are left, since a shortlist that has lost one is full.
 fn Shortlist.discard_lightest(edit self) {
+  // This mustn't say `@details.size`, which calls code (see IMPORTERS.md).
   proved require @items().size > 0 and @total_weight() <= most_weight()
 
-  // This stands alone, since an importer's `must terminate` can only use a short claim.
+  // This ends `set_budget`'s loop, so it stands alone, in that loop's words (see IMPORTERS.md).
   claim @details.size == old @details.size - 1
   claim @is_cut_from(old self)
   claim @total_weight() == (old self).total_weight()

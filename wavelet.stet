@@ -123,7 +123,7 @@ pub fn Synopsis.set_budget(edit self, budget: Int) fails BudgetRefusal {
   @contents.kept.set_budget(budget)
   proof cut_keeps_the_heaviest(old @contents.kept, @contents.kept)
   proof cutting_is_sound(old @contents, @contents)
-  proof if (old self).has_whole_series() { cutting_is_faithful(old @contents, @contents, @values) }
+  proof if @has_whole_series() { cutting_is_faithful(old @contents, @contents, @values) }
 }
 
 // Adds a value to the end of the series.
@@ -165,11 +165,10 @@ pub fn Synopsis.total(self) -> i128 {
   claim result * units_in_one == @estimates().sum()
   claim if @has_whole_series() { result == @values.sum() }
 
-  prove every count in 0..=@contents.blocks.size {
-    is_possible_sum(
-      @contents.blocks[..count].sum(waiting => waiting.sum),
-      reach(@contents.blocks, count),
-    ) and 0 <= reach(@contents.blocks, count) <= @size
+  spec blocks = @contents.blocks
+  prove every count in 0..=blocks.size {
+    is_possible_sum(blocks[..count].sum(waiting => waiting.sum), reach(blocks, count))
+      and 0 <= reach(blocks, count) <= @size
   }
 
   @contents.blocks.sum(waiting => waiting.sum)

@@ -9,7 +9,6 @@ awk '/^```$/ { inside = 0 } inside { print } /^```stet$/ { inside = 1 }' "$packa
 stet run src/main.stet > printed
 printf '45\n2\n8\n17\n0..2: 8.0\n2..5: 9.7\n18.75\n54.875\n' | diff - printed
 
-# Every importer would have to prove a `pub` function's `proved require` again, without proofs/found.
-# So such a function has to be `internal`, and then the report doesn't name it.
+# A program that claims nothing has none of the package's proofs to repeat (see IMPORTERS.md).
 stet prove > report 2>&1 || { cat report; exit 1; }
 if grep local/wavelet report; then exit 1; fi
