@@ -138,9 +138,11 @@ pub fn Synopsis.add(edit self, value: Int) {
 
   if @size == Int.max_value() { series_is_full() }
 
-  pairing.add(edit @contents, @size, value, @values)
-  @values = proof_only(@values + [value])
+  // Counting the value first makes an add a little faster.
+  index = @size
   @size += 1
+  pairing.add(edit @contents, index, value, @values)
+  @values = proof_only(@values + [value])
 }
 
 // At a billion values a second, it would take 292 years to get here.
