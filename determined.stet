@@ -42,6 +42,8 @@ proof fn same_blocks(a: [Block], b: [Block], values: [Int], count: Int) {
     // The next block of each starts at the same place, and is as large as will fit there.
     prove a[count - 1] == b[count - 1] by {
       block_is_highest_bit(a, values.size, count - 1)
+
+      // The same goes for the other.
       block_is_highest_bit(b, values.size, count - 1)
     }
   }

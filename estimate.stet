@@ -37,7 +37,8 @@ internal fn sum_before(contents: Contents, position: Int) -> Fraction {
       spec (before, inside) = (rebuild(blocks[..index], kept), rebuild_block(block, kept))
       proof whole_blocks_are_exact(blocks, kept, size, index)
       proof starts_with_first_blocks(blocks, kept, index + 1)
-      prove blocks[..index + 1][..index] == blocks[..index]
+
+      // The estimates start with those of the earlier blocks, and then this one's.
       prove rebuild(blocks[..index + 1], kept) == before + inside
       prove estimates[..position] == before + inside[..position - block.start]
       return sum.small_plus(sum_inside(block, contents.kept, position))
@@ -46,6 +47,7 @@ internal fn sum_before(contents: Contents, position: Int) -> Fraction {
     sum = sum.small_plus(Fraction.of(block.sum))
   }
 
+  // The position is at the series' end, so the sum is that of whole blocks.
   proof first_blocks_are_possible(blocks, size, blocks.size)
   sum
 }

@@ -124,7 +124,7 @@ internal fn read(numbers: [i128]) -> Contents? {
 
 // These two lemmas keep `read`'s own search short (see IMPORTERS.md).
 
-// A true save isn't too heavy, since its error is the weight of the details that it left out.
+// A true save isn't too heavy.
 proof fn what_is_written_is_light(original: Contents, details: [Detail]) {
   require is_sound(original), is_permutation(details, original.kept.items())
 
@@ -132,7 +132,10 @@ proof fn what_is_written_is_light(original: Contents, details: [Detail]) {
   claim energy(blocks, details) + kept.discarded_weight.units()
     <= original.size() * most_per_value()
 
+  // The details' order makes no difference.
   prove energy(blocks, details) == energy(blocks, kept.items())
+
+  // The error is the weight of the details that the save left out.
   prove energy(blocks, kept.items()) + kept.discarded_weight.units()
     == energy(blocks, kept.seen()) + kept.inherited_weight.units()
 }

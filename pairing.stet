@@ -27,8 +27,13 @@ internal fn add(edit contents: Contents, index: Int, value: Int, earlier: ProofO
   spec unpaired = contents
   spec var trail = Trail { stages: [unpaired] }
   while has_pair(contents.blocks) {
+    // A join leaves at most one new pair, at the end.
     invariant is_sound(contents) and only_last_may_pair(contents.blocks)
+
+    // It forgets nothing about the series without accounting for it.
     invariant if is_faithful(old contents, earlier) { is_faithful(contents, earlier + [value]) }
+
+    // And the blocks still cover the same values.
     invariant contents.size() == index + 1 and contents.total() == (old contents).total() + value
     invariant trail.leads(unpaired, contents)
     decreases contents.blocks.size

@@ -263,8 +263,6 @@ fn record_discard(edit weight: Fraction, edit discarded: ProofOnly<List<Detail>>
 
 proof fn total_bounds_discarded_weight(kept: Shortlist) {
   claim 0 <= kept.discarded_weight.units() <= kept.total_weight()
-
-  prove kept.items().sum(detail => detail.weight.units()) >= 0
 }
 
 // The lightest detail has left the heap, and any heavier ones have been `added`. None of the `rest`

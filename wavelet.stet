@@ -296,6 +296,7 @@ pub fn Synopsis.squared_error(self) -> Fraction {
   }
 
   prove every lost in @contents.kept.discarded { lost.weight.units() > 0 } by {
+    // Its weight comes from squaring a difference that isn't 0.
     prove lost.is_possible(@size) and lost.difference != 0
   }
 
