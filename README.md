@@ -1,7 +1,23 @@
 # wavelet
-A small summary of a long, growing series of whole numbers. It takes each value once, keeps the most significant Haar wavelet coefficients within a budget that you set, and estimates any value, range sum or overview from them. It also tells you exactly how much squared error that cost. It suits a series that's mostly flat, with a few places where detail matters.
+This package keeps a small summary, called a *synopsis*, of a long and growing series of whole numbers. You give it each value once. It can then estimate any value, the sum of any range, or an overview of the whole series, and it tells you exactly how much error those estimates have. It suits a series that's mostly flat and changes sharply in a few places, such as a meter's readings.
 
-Add it to a program with `stet add PATH_TO_THIS_FOLDER local/wavelet`, and then:
+## How it works
+The synopsis pairs neighboring values into a sum and a difference. It then pairs neighboring sums in the same way, and so on. This is the Haar wavelet transform. A run of values whose sum is still waiting for a partner is a *block*, so 13 values are held as blocks of 8, 4 and 1, with no padding.
+
+Each difference is a *detail*, and your *budget* is the most details that the synopsis may keep. A detail's *weight* is its square divided by the number of values that it spans. Losing a detail adds just that much to the *squared error*, which is the sum of (value - estimate)² over the series. So when there are too many details, the lightest is discarded. A difference of 0 uses none of the budget.
+
+For example, the values 9, 7, 3, 6 have three details:
+
+| Difference | Weight |
+|-|-|
+| (9 + 7) - (3 + 6) = 7 | 49 / 4 = 12.25 |
+| 3 - 6 = -3 | 9 / 2 = 4.5 |
+| 9 - 7 = 2 | 4 / 2 = 2 |
+
+A budget of 2 discards the last of them. Then 9 and 7 both come back as 8, and the squared error is 2.
+
+## Using it
+Add the package to your program with `stet add PATH_TO_THIS_FOLDER local/wavelet`. To try this example, put it in src/main.stet, and run `stet run src/main.stet`.
 
 ```stet
 import local/wavelet { Synopsis }
@@ -11,36 +27,48 @@ fn main() {
   synopsis.add_all([9, 7, 3, 6])
   synopsis.add(20)
 
-  Console.print("{synopsis.total()}")          // 45
-  Console.print("{synopsis.squared_error()}")  // 2, since 9 and 7 both come back as 8
-
-  if synopsis.value_at(0) is some(value) { Console.print("{value}") }   // 8
-  if synopsis.range_sum(1, 4) is some(sum) { Console.print("{sum}") }   // 17
-
+  Console.print("total: {synopsis.total()}")
+  Console.print("squared error: {synopsis.squared_error()}")
+  if synopsis.value_at(0) is some(value) { Console.print("first value: {value}") }
+  if synopsis.range_sum(1, 4) is some(sum) { Console.print("sum of 1..4: {sum}") }
   for span in synopsis.overview(2) {
-    Console.print("{span.start}..{span.end}: {span.mean().to_fixed(1)}")  // 0..2: 8.0, then 2..5: 9.7
+    Console.print("mean of {span.start}..{span.end}: {span.mean().to_fixed(1)}")
   }
 
-  saved = synopsis.save()  // 28 bytes, for you to store or send
+  saved = synopsis.save()  // These 28 bytes are for you to store or send.
   var restored = Synopsis.restore(saved) catch refusal {
     Log.line("can't carry on: {refusal}")
     return
   }
 
   restored.add_all([20, 1, 1])
-  Console.print("{restored.squared_error()}")  // 18.75, over all eight values
+  Console.print("squared error of all eight values: {restored.squared_error()}")
 
   restored.set_budget(1) catch refusal {
     Log.line("can't change the budget: {refusal}")
     return
   }
 
-  Console.print("{restored.squared_error()}")  // 54.875, now that only one detail is kept
+  Console.print("squared error with one detail: {restored.squared_error()}")
 }
+```
+
+It prints:
+
+```text
+total: 45
+squared error: 2
+first value: 8
+sum of 1..4: 17
+mean of 0..2: 8.0
+mean of 2..5: 9.7
+squared error of all eight values: 18.75
+squared error with one detail: 54.875
 ```
 
 demo/main.stet is a longer example, which keeps 64 details of a day's 86,400 meter readings.
 
+## The calls
 | Call | What it does |
 |-|-|
 | `Synopsis.new(budget)` | Starts an empty series that keeps at most `budget` details. The budget can be 0. |
@@ -52,7 +80,7 @@ demo/main.stet is a longer example, which keeps 64 details of a day's 86,400 met
 | `value_at(index)` | Estimates one value, counting from 0. It's none if there's no such index. |
 | `range_sum(start, end)` | Estimates the sum of `start..end`, which leaves out `end`. It's none unless `0 <= start <= end <= size`. |
 | `overview(count)` | Divides the series into `count` nearly equal spans, or one for each value if it's too short. Each has `start`, `end`, `sum` and `mean()`, which is the float nearest to the sum divided by the width. |
-| `squared_error()` | The sum of (value - estimate)² over the series. No estimate of a value is off by more than its square root. |
+| `squared_error()` | The squared error of the whole series. No estimate of a value is off by more than its square root. |
 | `details()` | The details that are kept, heaviest first. Each has `start`, `middle`, `end`, `difference` and `weight`. |
 | `save()` | The synopsis as bytes, which you store yourself. |
 | `Synopsis.restore(bytes)` | The synopsis that was saved, ready for more values. It fails with a `Refusal` if the bytes are bad. |
@@ -90,6 +118,16 @@ A `Refusal` prints as a sentence, and is one of these:
 
 **False contents may be accepted.** The checksum catches accidents, but a faulty or dishonest writer can put a good one on false numbers, and those can't always be told from true ones. Such a synopsis gives false answers, such as a wrong error, or a value of 2.5 with an error of 0. You can still ask it questions, add to it, save it and restore it. But **its size may be false too**, so check `size` if you don't trust the writer. At 2^63 - 1 the next add panics, and an overview with a span for each value can use up your memory.
 
+## Limits and speed
+A synopsis's methods panic in only three cases:
+- You start with a negative budget, or ask for an overview of fewer than one span. Your program's build refuses either mistake where it can tell, and otherwise it's checked at run time. So for one span to each value, write `overview(max(synopsis.size, 1))`, in case the series is empty.
+- You add to a series whose size is already 2^63 - 1.
+- You run out of memory, which includes keeping more than 2^32 - 1 details.
+
+A Fraction holds numbers from -2^191 to just under 2^191. Your own arithmetic is checked against that range at run time. Beyond it, `plus`, `minus` and `round` panic, and don't give a wrong answer.
+
+Memory grows with the details that are kept, and by at most 63 sums. Adding a value takes O(log budget) time on average, and an estimate takes O(log size). On 100 million noisy values with a budget of 1,000, an add took about 17 ns and an estimate about 250 ns. An add took 65 ns when the swings kept growing, so that new details kept pushing out old ones.
+
 ## In a program that mustn't crash or hang
 Your program can ask for the package's guarantees, and its release then proves them for any synopsis and bytes.
 
@@ -108,58 +146,44 @@ A function of yours can also say `claim never panics` and `claim terminates` whe
 
 None of these covers running out of memory. A first release that proves them took up to about 40 seconds.
 
-## How it works
-Neighboring values are paired into a sum and a difference, then neighboring sums are paired, and so on. At most one sum waits for a partner at each scale, so a series of 13 values is held as blocks of 8, 4 and 1, with no padding. Each difference is a *detail*, whose *weight* is its square divided by the number of values that it spans. That's just what losing it adds to the squared error, so the lightest are discarded first. A difference of 0 costs nothing.
-
-Memory grows with the details that are kept, and by at most 63 sums. Adding a value takes O(log budget) time on average, and an estimate takes O(log size). On 100 million noisy values with a budget of 1,000, an add took about 17 ns and an estimate about 250 ns. An add took 65 ns when the swings kept growing, so that new details kept pushing out old ones.
-
 ## What's proved
-These hold for every series, length and budget, however often the budget was changed. "Saved and restored synopses", below, says how far they cover one that was restored.
-- `total()`, and `range_sum` over the whole series, are the exact sum of the values.
-- When the squared error is 0, every value and every range sum comes back exactly. A budget of `size - 1` is always enough for that.
-- Whatever was discarded, `value_at` gives just what the inverse Haar transform makes from the blocks' sums and the details that are kept. A range's sum, or a span's, is the sum of those estimates.
-- `squared_error()` is the real sum of (value - estimate)² over the series, so no estimate is off by more than its square root.
-- No more details are kept than the budget, and none is discarded while there's room.
-- Each detail has the right difference and weight for the values that it spans, and no discarded detail outweighs a kept one. Of two that weigh the same, the earlier one is kept. `details()` lists the heaviest first.
-- The blocks cover exactly the values that were added. Every difference inside them is kept, discarded or 0, and `squared_error()` is the total weight of those that were discarded.
-- At most one sum waits at each scale, so there are never more than 63.
-- `value_at` and `range_sum` answer every question that's in range, and no other.
-- An overview has `count` spans, or one for each value if that's fewer. Span `i` of `n` starts at `size * i / n`, rounded down. The spans cover the series with no gap or overlap, and their widths differ by at most 1.
-- `set_budget` refuses a negative budget, and a higher one when the squared error is above 0, and no other. A refusal changes nothing. Otherwise the heaviest details that fit are kept, and the error grows by just the weight of the rest. The size and the total never change.
-- Two synopses that have the same values and now have the same budget give the same answers and the same save. So after a change, then and after more adds, a synopsis can't be told from one that had that budget from the start.
-- Every method of a Synopsis ends, and none panics, unless you:
-  - start with a negative budget, or ask for an overview of fewer than one span
-  - add to a series whose size is already 2^63 - 1
-  - run out of memory, which includes keeping more than 2^32 - 1 details.
-- A Fraction's `of`, `plus`, `minus`, `to_int` and comparisons are exact, and `round` gives the nearest whole number, with a half going to the even one. `plus`, `minus` and `round` answer whenever a Fraction can hold the answer, which is from -2^191 to just under 2^191.
-- `Fraction.of` and `to_int` never panic, and nor does writing a Fraction as text, short of running out of stack.
+These are the main guarantees. They're proved for every series, length and budget, however often the budget was changed.
+1. **The total is exact,** and so is `range_sum` over the whole series.
+2. **With enough budget, nothing is lost.** When the squared error is 0, every value and every range sum comes back exactly. A budget of `size - 1` is always enough.
+3. **The squared error is the real one,** so no estimate of a value is off by more than its square root.
+4. **The heaviest details are kept.** There are never more than the budget, none is discarded while there's room, and none that's discarded outweighs one that's kept. Of two that weigh the same, the one with the earlier middle is kept.
+5. **The answers agree.** Each estimate is just what the inverse transform makes from the blocks' sums and the details that are kept. A range's sum, or a span's, is the sum of the estimates in it.
+6. **The values and the current budget decide every answer,** and the save too. An earlier budget leaves no trace.
+7. **Saving loses nothing.** Every synopsis can be saved, its save is accepted, and the restored synopsis gives the same answers and the same save. A save that's cut short, has bytes after its end or has one byte changed is refused.
+8. **Nothing crashes or hangs.** Every method of a Synopsis ends, and none panics, apart from the three cases under "Limits and speed". That includes `restore`, whatever the bytes.
 
-### Saved and restored synopses
-- Every synopsis can be saved, and its save is accepted. That includes one that came from false contents.
-- The restored synopsis has the same budget, size, total, estimates, range sums, overviews, details, squared error and save as the original.
-- That stays so each time that `add` gives both the same value, or `set_budget` the same budget, which both take or both refuse. So, step by step, **all that's proved above carries over to a synopsis restored from a true save**, however often that's done.
-- A save that's cut short, has bytes after its end or has one byte changed is refused.
-- `restore` ends and doesn't panic, whatever the bytes, short of running out of memory.
-- **Whatever bytes a synopsis came from,** even false ones, the claims above that don't mention the series' values still hold:
-  - Its methods end and don't panic, with the same exceptions. A false size can bring on the last two of those.
-  - Its estimates, range sums, overviews and total agree with each other, and each value that's added changes the total by just that much.
-  - It has no more details than its budget, and its error isn't negative, and is 0 while there's room. No detail is repeated or 0, and each has a place in the series. Each sum and difference is within what that many Ints can reach.
-  - A change of budget is refused or carried out by the same rules.
-  - No detail that it discards after the restore outweighs one that it keeps, and the error grows by just their weight.
+### The finer points
+**Questions.** `value_at` and `range_sum` answer every question that's in range, and no other. An overview has `count` spans, or one for each value if that's fewer. Span `i` of `n` starts at `size * i / n`, rounded down, so the spans have no gap or overlap, and their widths differ by at most 1.
 
-**Less is proved of `add_all` after a restore.** It's proved to give the right size and total, and to end without a panic, with the same exceptions. That it keeps the same details and error as adding the values one at a time is only tested.
+**Details and blocks.** Each detail has the right difference and weight for the values that it spans, and `details()` lists the heaviest first. The blocks cover exactly the values that were added, and no two are the same size, so there are never more than 63. Every difference inside them is kept, discarded or 0, and the squared error is the total weight of those that were discarded.
 
-The claims are in wavelet.stet, proved.stet and fraction.stet. rebuilt.stet defines the estimates that they refer to, and loss.stet defines the error. sound.stet says what holds of every synopsis, and recorded.stet what holds of one that has seen its whole series. determined.stet shows that the values and the budget decide all that it holds.
+**Changes of budget.** `set_budget` refuses a negative budget, and a higher one when the squared error is above 0, and no other. A refusal changes nothing. Otherwise the heaviest details that fit are kept, and the error grows by just the weight of the rest. The size and the total never change.
 
-## What's checked at run time
-- That your own arithmetic on Fractions stays within that range of ±2^191. Beyond it, `plus`, `minus` and `round` panic, and don't give a wrong answer.
-- That a starting budget isn't negative, and that an overview has at least one span, where your program's build can't tell. Either mistake panics. So for one span to each value, write `overview(max(synopsis.size, 1))`, in case the series is empty.
+**Fractions.** `of`, `plus`, `minus`, `to_int` and comparisons are exact, and `round` gives the nearest whole number, with a half going to the even one. `plus`, `minus` and `round` answer whenever a Fraction can hold the answer. `of` and `to_int` never panic, and nor does writing a Fraction as text, short of running out of stack.
+
+### After a restore
+A restored synopsis goes on matching its original each time that `add` gives both the same value, or `set_budget` the same budget, which both take or both refuse. So all of the above carries over to a synopsis that was restored from a true save, however often that's done. Less is proved of `add_all` after a restore: it gives the right size and total, and guarantee 8 holds, but the details and the error that it leaves are only tested.
+
+A synopsis that came from false contents has no true series to be compared with, but guarantees 5, 7 and 8 still hold. A false size can bring on a full series, or use up your memory. Each value that's added changes the total by just that much, and a change of budget follows the same rules. No detail that's discarded after the restore outweighs a kept one, and the error grows by just their weight.
+
+Such a synopsis also has no more details than its budget. Its error isn't negative, and is 0 while there's room. No detail is repeated or 0, and each has a place in the series. Each sum and difference is within what that many Ints can reach.
+
+The claims are in wavelet.stet, proved.stet and fraction.stet. rebuilt.stet defines the estimates that they refer to, and loss.stet defines the error. sound.stet says what holds of every synopsis, and recorded.stet what holds of one that has seen its whole series.
 
 ## What's only tested
-- What a Fraction's text says, and its `to_float()` and a span's `mean()`, including that those two don't panic. All three are tested over a Fraction's whole range, and the mean on spans up to the widest.
-- That a save's bytes are the ones that FORMAT.md describes, and that they stay within the limits on their size.
-- The details and the error that `add_all` leaves in a restored synopsis, as said above.
-- Which reason a refusal of bytes or of a budget gives.
-- That a save with a good checksum is refused if its numbers break the limits in FORMAT.md. What's proved is that every restored synopsis keeps to those limits.
+- A Fraction's text is right, and its `to_float()` and a span's `mean()` give the nearest float without a panic. All three are tested over a Fraction's whole range, and the mean on spans up to the widest.
+- A save has the bytes that FORMAT.md describes, and stays within the limits on its size.
+- In a restored synopsis, `add_all` leaves the same details and error as adding the values one at a time.
+- A refusal of bytes or of a budget gives the right reason.
+- A save with a good checksum is refused if its numbers break the limits in FORMAT.md. What's proved is that every restored synopsis keeps to those limits.
+- A program is released if it uses the claims and the `must` lines that are allowed above. Scripts release the programs in test/importers, with no saved proofs.
 
-Tests also compare the answers with a slow model that holds the whole series. One script checks the error, the save and changes of budget on ten million values, and another builds the example above as an importer would. Others release the programs in test/importers, with no saved proofs, to show that the claims and the `must` lines that are allowed above are accepted. The times above, that restoring takes memory in proportion to its bytes, and that a lower budget frees memory, were measured by hand, and nothing checks them.
+Tests also compare the answers with a slow model that holds the whole series. One script checks the error, the save and changes of budget on ten million values, and another runs the example above and compares what it prints. The times above, that restoring takes memory in proportion to its bytes, and that a lower budget frees memory, were measured by hand, and nothing checks them.
+
+## Changing the package
+[AGENTS.md](AGENTS.md) says where the code and the tests are, and [NOTES.md](NOTES.md) has the rules that must always hold. Read [IMPORTERS.md](IMPORTERS.md) before you touch a claim or a proof.
