@@ -30,9 +30,10 @@ internal fn sum_before(contents: Contents, position: Int) -> Fraction {
     invariant sum.units() == blocks[..index].sum(done => done.sum) * units_in_one
 
     // Whole blocks sum to what that many Ints could, so adding one more can't overflow.
-    proof first_blocks_are_possible(blocks, size, index)
-    proof first_blocks_are_possible(blocks, size, index + 1)
-    prove is_within(sum.units(), most_of_blocks())
+    prove is_within(sum.units(), most_of_blocks()) by {
+      first_blocks_are_possible(blocks, size, index)
+    }
+
     if position < block.end() {
       spec (before, inside) = (rebuild(blocks[..index], kept), rebuild_block(block, kept))
       proof whole_blocks_are_exact(blocks, kept, size, index)

@@ -291,6 +291,7 @@ pub fn Synopsis.squared_error(self) -> Fraction {
     prove every i in 0..@size {
       square(@values[i] * units_in_one - @estimates()[i]) <= squared_misses(@values, @estimates())
     } by {
+      // No square is negative.
       no_miss_exceeds_the_sum(@values, @estimates(), i)
     }
   }
