@@ -152,7 +152,7 @@ These are the main guarantees. They're proved for every series, length and budge
 2. **With enough budget, nothing is lost.** When the squared error is 0, every value and every range sum comes back exactly. A budget of `size - 1` is always enough.
 3. **The squared error is the real one,** so no estimate of a value is off by more than its square root.
 4. **The heaviest details are kept.** There are never more than the budget, none is discarded while there's room, and none that's discarded outweighs one that's kept. Of two that weigh the same, the one with the earlier middle is kept.
-5. **The answers agree.** Each estimate is just what the inverse transform makes from the blocks' sums and the details that are kept. A range's sum, or a span's, is the sum of the estimates in it.
+5. **The answers agree.** Each estimate is just what the inverse transform makes from the blocks' sums and the details that are kept. The sum of a range, a span or the whole series is the sum of the estimates in it.
 6. **The values and the current budget decide every answer,** and the save too. An earlier budget leaves no trace.
 7. **Saving loses nothing.** Every synopsis can be saved, its save is accepted, and the restored synopsis gives the same answers and the same save. A save that's cut short, has bytes after its end or has one byte changed is refused.
 8. **Nothing crashes or hangs.** Every method of a Synopsis ends, and none panics, apart from the three cases under "Limits and speed". That includes `restore`, whatever the bytes.
