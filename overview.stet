@@ -16,6 +16,7 @@ internal spec fn Span.sums_up(self, estimates: [Int]) -> Bool {
   @end <= estimates.size and @sum.units() == estimates[@start..@end].sum()
 }
 
+// Returns `parts` spans, which cover all `size` values of the series.
 internal fn divide(contents: Contents, size: Int, parts: Int) -> List<Span> {
   proved require is_sound(contents) and size == contents.size() and 0 <= parts <= size
 
